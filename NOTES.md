@@ -1,0 +1,22 @@
+# Notes
+
+## Open questions
+SPEC.md is a short brief. These are the answers that the program assumes, for the owner to confirm.
+
+- **Does every line come with its own total?** We assume so. If the lines don't add up to the amount
+  paid, the sale is reported, since nothing says which tax category the difference belongs to.
+- **May value move between two lines of one tax category?** We assume not. Each line keeps its own
+  total and its own quantity, which is stricter than the brief asks.
+- **How far may a repair go?** The brief gives no limit, and without one a mistyped total would be
+  "repaired" into a wrong price. So the profile has to say.
+- **Do sales arrive with discounts of their own, or as refunds?** We assume not. A sale with an
+  unknown key or a negative number is reported, and is never fitted with that part left out.
+
+## Rules that must always hold
+1. The invoice charges exactly what the customer paid.
+2. The customer gets exactly the quantity that was sold, of every item.
+3. No value moves from one tax category to another.
+4. Every record fits the profile's fields and passes its equations, using only the printed digits.
+5. Only the repairs that the profile permits are used, and only as far as it permits.
+6. No line gets a more intrusive repair when a gentler one was found that works.
+7. No sale goes missing: each is either printed whole or reported.
