@@ -1,0 +1,124 @@
+// The numbers on an invoice: quantities, prices and amounts.
+import decimal as decimal_text
+
+pub const max_whole_digits = 18
+pub const max_decimals = 15
+
+pub const one: i128 = 1_000_000_000_000_000
+const limit: i128 = 1_000_000_000_000_000_000 * one
+
+// An exact decimal, as a count of 10^-15. Every field has the same scale, so numbers add and
+// compare as they are. A Decimal's 18 digits couldn't hold an NF-e price, which has up to 21.
+pub type Number = i128 where 0 <= it < limit
+
+pub type Decimals = Int where 0 <= it <= max_decimals
+pub type WholeDigits = Int where 1 <= it <= max_whole_digits
+
+pub table power_of_ten(exponent: Int) -> Int {
+  0    => 1
+  1    => 10
+  2    => 100
+  3    => 1_000
+  4    => 10_000
+  5    => 100_000
+  6    => 1_000_000
+  7    => 10_000_000
+  8    => 100_000_000
+  9    => 1_000_000_000
+  10   => 10_000_000_000
+  11   => 100_000_000_000
+  12   => 1_000_000_000_000
+  13   => 10_000_000_000_000
+  14   => 100_000_000_000_000
+  15   => 1_000_000_000_000_000
+  16   => 10_000_000_000_000_000
+  17   => 100_000_000_000_000_000
+  18   => 1_000_000_000_000_000_000
+  else => panic("no number has that many digits")
+}
+
+// The gap between two neighboring numbers that have this many decimals.
+pub fn step(decimals: Decimals) -> Number { power_of_ten(max_decimals - decimals) }
+
+// The fewest decimals that show the whole value.
+pub fn decimals_needed(value: Number) -> Decimals {
+  claim value % step(result) == 0
+
+  for decimals in 0..max_decimals {
+    if value % step(decimals) == 0 { return decimals }
+  }
+
+  max_decimals
+}
+
+// Reads text such as "12.50" or "1e-5". Returns none for a value that a Number can't hold exactly.
+pub fn read(written: Str) -> Number? {
+  parts = try decimal_text.split(written)
+  (digits, exponent) = parts.significant()
+  if digits.is_empty() { return 0 }
+  if parts.is_negative { return none }
+  if exponent < -max_decimals or exponent > max_whole_digits - digits.size { return none }
+
+  var value: i128 = 0
+  for digit in digits.bytes { value = value * 10 + (digit - '0') }
+  for _ in 0..exponent + max_decimals { value *= 10 }
+  value
+}
+
+// Whether someone who reads these digits, with their optional point, gets exactly `value`.
+pub spec fn spells(printed: [u8], value: Int) -> Bool {
+  point = printed.find('.') else return value == value_of_digits(printed, 10) * one
+  whole = printed[..point]
+  fraction = printed[point + 1..]
+  fraction.size <= max_decimals
+    and value
+      == value_of_digits(whole, 10) * one + value_of_digits(fraction, 10) * step(fraction.size)
+}
+
+// Pads the value to `min_decimals`. It's never rounded, so it may have more.
+pub fn text(value: Number, min_decimals: Decimals = 0) -> Text {
+  claim spells(result.bytes, value)
+
+  decimals = max(decimals_needed(value), min_decimals)
+  prove value % step(decimals) == 0 by {
+    coarser_step_divides(value, decimals_needed(value), decimals)
+  }
+
+  whole = Int(value / one)
+  proof number_reads_back(whole, 0)
+  if decimals == 0 { return "{whole}" }
+
+  fraction = Int(value % one / step(decimals))
+  prove fraction < power_of_ten(decimals) and value == whole * one + fraction * step(decimals) by {
+    cases decimals
+  }
+
+  proof number_reads_back(fraction, decimals)
+  proof digit_count(fraction, decimals)
+  proof joined_at_point(decimal(whole), zero_padded(fraction, decimals), value)
+  "{whole}.{fraction.zero_pad(decimals)}"
+}
+
+proof fn coarser_step_divides(value: Number, coarse: Decimals, fine: Decimals) {
+  require coarse <= fine, value % step(coarse) == 0
+  claim value % step(fine) == 0
+
+  if coarse < fine {
+    prove value % step(coarse + 1) == 0 by { cases coarse }
+    coarser_step_divides(value, coarse + 1, fine)
+  }
+}
+
+proof fn digit_count(n: Int, digits: Decimals) {
+  require digits >= 1, 0 <= n < power_of_ten(digits)
+  claim decimal(n).size <= digits
+
+  if n >= 10 { digit_count(n / 10, digits - 1) }
+}
+
+proof fn joined_at_point(whole: [u8], fraction: [u8], value: Int) {
+  require not whole.has('.'), fraction.size <= max_decimals
+  require value
+    == value_of_digits(whole, 10) * one + value_of_digits(fraction, 10) * step(fraction.size)
+  claim spells(whole + ['.'] + fraction, value)
+}
