@@ -1,0 +1,93 @@
+// Exact arithmetic for equations. Nothing here overflows, and nothing rounds unless it's asked to.
+import big { Integer }
+import ./number { Decimals, Number }
+
+// Fractions aren't reduced, so compare them with `compare` and not with `==`.
+pub type Fraction { numerator: Integer, denominator: Integer }
+  claim @denominator.value() > 0
+
+// Whether the fraction is `numerator / denominator`.
+spec fn Fraction.equals(self, numerator: Int, denominator: Int) -> Bool {
+  @top() * denominator == numerator * @bottom()
+}
+
+spec fn Fraction.top(self) -> Int { @numerator.value() }
+spec fn Fraction.bottom(self) -> Int { @denominator.value() }
+
+pub fn Fraction.of(value: Number) -> Fraction {
+  claim result.equals(value, number.one)
+
+  Fraction { numerator: Integer.from_i128(value), denominator: Integer.from_i128(number.one) }
+}
+
+pub fn Fraction.plus(self, other: Fraction) -> Fraction {
+  claim result.equals(@top() * other.bottom() + other.top() * @bottom(), @bottom() * other.bottom())
+
+  // This is the usual case, and it keeps a long sum's denominator from growing.
+  if @denominator.compare(other.denominator) == 0 {
+    return Fraction { numerator: @numerator.add(other.numerator), denominator: @denominator }
+  }
+
+  Fraction {
+    numerator: @numerator.mul(other.denominator).add(other.numerator.mul(@denominator)),
+    denominator: @denominator.mul(other.denominator),
+  }
+}
+
+pub fn Fraction.minus(self, other: Fraction) -> Fraction {
+  claim result.equals(@top() * other.bottom() - other.top() * @bottom(), @bottom() * other.bottom())
+
+  @plus(other.negated())
+}
+
+pub fn Fraction.negated(self) -> Fraction {
+  claim result.top() == -@top() and result.bottom() == @bottom()
+
+  Fraction { numerator: @numerator.neg(), denominator: @denominator }
+}
+
+pub fn Fraction.abs(self) -> Fraction {
+  claim result.equals(max(@top(), -@top()), @bottom())
+
+  Fraction { numerator: @numerator.abs(), denominator: @denominator }
+}
+
+pub fn Fraction.times(self, other: Fraction) -> Fraction {
+  claim result.equals(@top() * other.top(), @bottom() * other.bottom())
+
+  Fraction {
+    numerator: @numerator.mul(other.numerator),
+    denominator: @denominator.mul(other.denominator),
+  }
+}
+
+pub fn Fraction.divided_by(self, other: Fraction) -> Fraction? {
+  claim (result is none) == (other.top() == 0)
+  claim if result is some(quotient) {
+    quotient.equals(@top() * other.bottom(), @bottom() * other.top())
+  }
+
+  if other.numerator.is_zero() { return none }
+  numerator = @numerator.mul(other.denominator)
+  Fraction {
+    numerator: if other.numerator.negative { numerator.neg() } else { numerator },
+    denominator: @denominator.mul(other.numerator.abs()),
+  }
+}
+
+// Returns -1, 0 or 1, as this is less than, equal to or greater than `other`.
+pub fn Fraction.compare(self, other: Fraction) -> Int {
+  claim result == (@top() * other.bottom() - other.top() * @bottom()).sign()
+
+  @numerator.mul(other.denominator).compare(other.numerator.mul(@denominator))
+}
+
+pub fn Fraction.rounded(self, decimals: Decimals, rounding: Round) -> Fraction {
+  claim result.bottom() == number.power_of_ten(decimals)
+  claim big.is_rounded_quotient(result.top(), @top() * result.bottom(), @bottom(), rounding)
+
+  scale = number.power_of_ten(decimals)
+  numerator = @numerator.mul_int(scale).div_rounded(@denominator, rounding)
+    else panic("a denominator is never 0")
+  Fraction { numerator, denominator: Integer.from_int(scale) }
+}
