@@ -51,6 +51,9 @@ pub fn decimals_needed(value: Number) -> Decimals {
   max_decimals
 }
 
+// What `read` asks of its text, for messages.
+pub const requirement = "must be 0 or more, with up to 18 digits before a point and 15 after it"
+
 // Reads text such as "12.50" or "1e-5". Returns none for a value that a Number can't hold exactly.
 pub fn read(written: Str) -> Number? {
   parts = try decimal_text.split(written)

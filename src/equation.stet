@@ -1,0 +1,174 @@
+// The profile's validation equations, such as `gross = round(quantity * unit_price, 2)`.
+import scan
+import ./fraction { Fraction }
+import ./number { Decimals }
+
+pub type Equation {
+  pub readonly source: Text,
+  left: Expression,
+  comparison: Comparison,
+  right: Expression,
+}
+
+type Expression =
+  | constant(Fraction)
+  | input(Size)
+  | negated(Expression)
+  | abs(Expression)
+  | rounded(Expression, Decimals, Round)
+  // `a + b - c` is one chain, so that only parentheses make the tree deeper.
+  | chain(Expression, List<(Operator, Expression)>)
+
+table Operator | symbol: Str {
+  plus         | "+"
+  minus        | "-"
+  times        | "*"
+  divided_by   | "/"
+}
+
+// The parser tries these in order, so `<=` has to come before `<`.
+table Comparison | symbol: Str {
+  at_most        | "<="
+  at_least       | ">="
+  less           | "<"
+  greater        | ">"
+  equal          | "="
+}
+
+table RoundingFunction | rounding: Round {
+  round                | :half_up
+  round_even           | :half_even
+  truncate             | :down
+}
+
+// `inputs` has a value for each of the names that the equation was parsed with. An equation that
+// divides by zero doesn't hold.
+pub fn Equation.holds(self, inputs: [Fraction]) -> Bool {
+  left = @left.value(inputs) else return false
+  right = @right.value(inputs) else return false
+  @comparison.accepts(left.compare(right))
+}
+
+fn Comparison.accepts(self, order: Int) -> Bool {
+  match self {
+    :at_most => order <= 0
+    :at_least => order >= 0
+    :less => order < 0
+    :greater => order > 0
+    :equal => order == 0
+  }
+}
+
+fn Expression.value(self, inputs: [Fraction]) -> Fraction? {
+  match self {
+    :constant(value) => value
+    :input(at) => inputs[at]
+    :negated(inner) => (try inner.value(inputs)).negated()
+    :abs(inner) => (try inner.value(inputs)).abs()
+    :rounded(inner, decimals, rounding) => (try inner.value(inputs)).rounded(decimals, rounding)
+    :chain(first, rest) => {
+      var value = try first.value(inputs)
+      for (operator, operand) in rest {
+        value = try operator.apply(value, try operand.value(inputs))
+      }
+
+      value
+    }
+  }
+}
+
+fn Operator.apply(self, left: Fraction, right: Fraction) -> Fraction? {
+  match self {
+    :plus => left.plus(right)
+    :minus => left.minus(right)
+    :times => left.times(right)
+    :divided_by => left.divided_by(right)
+  }
+}
+
+const word_bytes = ascii_set_where(c => c is 'a'..='z' | 'A'..='Z' | '0'..='9' | '_' | '.')
+
+type Parser { input: scan.Scanner, names: [Str] }
+
+// `names` are the values that the equation may mention.
+pub fn parse(source: Str, names: [Str]) -> Equation {
+  var parser = Parser { input: scan.new(source), names }
+  parser.equation(source) catch TooDeep(_) { fail parser.input.error("this is nested too deeply") }
+}
+
+fn Parser.equation(edit self, source: Str) -> Equation {
+  left = @expression()
+  comparison = Comparison.all.first_where(each => @input.eat_token(each.symbol))
+    else fail @input.error("expected =, <, <=, > or >=")
+  right = @expression()
+  @input.expect_end()
+  Equation { source, left, comparison, right }
+}
+
+fn Parser.expression(edit self) -> Expression {
+  first = @product()
+  var rest = List<(Operator, Expression)>()
+  while @operator([:plus, :minus]) is some(operator) { rest.push((operator, @product())) }
+  if rest.is_empty() { first } else { :chain(first, rest) }
+}
+
+fn Parser.product(edit self) -> Expression {
+  first = @operand()
+  var rest = List<(Operator, Expression)>()
+  while @operator([:times, :divided_by]) is some(operator) { rest.push((operator, @operand())) }
+  if rest.is_empty() { first } else { :chain(first, rest) }
+}
+
+fn Parser.operator(edit self, choices: [Operator]) -> Operator? {
+  for operator in choices {
+    if @input.eat_token(operator.symbol) { return operator }
+  }
+
+  none
+}
+
+fn Parser.operand(edit self) -> Expression {
+  max_depth 100
+
+  if @input.eat_token("-") { return :negated(@operand()) }
+  if @input.eat_token("(") {
+    inner = @expression()
+    @input.expect_token(")")
+    return inner
+  }
+
+  _ = @input.skip_to_token()
+  start = @input.offset()
+  word = @input.eat_word(word_bytes)
+  first = word.get(0) else fail @input.error("expected a number or a name")
+  if first.is_digit() {
+    value = number.read(word) else fail @input.error_at(start, "this number {number.requirement}")
+    return :constant(Fraction.of(value))
+  }
+
+  if @input.eat_token("(") {
+    call = @arguments(word, start)
+    @input.expect_token(")")
+    return call
+  }
+
+  at = @names.find(word)
+    else fail @input.error_at(start, "unknown name {word}: use {@names.join(", ")}")
+  :input(at)
+}
+
+fn Parser.arguments(edit self, function: Str, start: Size) -> Expression {
+  if function == "abs" { return :abs(@expression()) }
+
+  rounder = RoundingFunction.from_name(function) else fail @input.error_at(
+    start,
+    "unknown function {function}: use abs, round, round_even, truncate",
+  )
+  inner = @expression()
+  @input.expect_token(",")
+  places = @input.eat_word(word_bytes).parse_digits(10) else fail @input.error(bad_decimals)
+  decimals = Decimals.of(places) else fail @input.error(bad_decimals)
+  :rounded(inner, decimals, rounder.rounding)
+}
+
+const bad_decimals: Text = "expected a count of decimals from 0 to {number.max_decimals}"
