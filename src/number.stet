@@ -1,5 +1,7 @@
 // The numbers on an invoice: quantities, prices and amounts.
 import decimal as decimal_text
+import error
+import json
 
 pub const max_whole_digits = 18
 pub const max_decimals = 15
@@ -52,7 +54,8 @@ pub fn decimals_needed(value: Number) -> Decimals {
 }
 
 // What `read` asks of its text, for messages.
-pub const requirement = "must be 0 or more, with up to 18 digits before a point and 15 after it"
+pub const requirement: error.Sentence =
+  "must be 0 or more, with up to 18 digits before a point and 15 after it"
 
 // Reads text such as "12.50" or "1e-5". Returns none for a value that a Number can't hold exactly.
 pub fn read(written: Str) -> Number? {
@@ -66,6 +69,17 @@ pub fn read(written: Str) -> Number? {
   for digit in digits.bytes { value = value * 10 + (digit - '0') }
   for _ in 0..exponent + max_decimals { value *= 10 }
   value
+}
+
+// Reads a JSON number or a string that holds one, without going through a float.
+pub fn from_json(node: json.Node) -> Number fails json.Error {
+  written = match node.value() {
+    :number(digits) | :text(digits) => digits
+    :missing => fail node.error("is needed")
+    else => fail node.error("must be a number")
+  }
+
+  read(written) else fail node.error("{requirement}")
 }
 
 // Whether someone who reads these digits, with their optional point, gets exactly `value`.

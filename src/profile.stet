@@ -1,0 +1,72 @@
+// What an invoice format accepts: the lengths of its fields, and its equations.
+import json
+import scan
+import ./equation { Equation }
+import ./number { Decimals, Number, WholeDigits }
+import ./record { Record }
+
+pub data Field { whole_digits: WholeDigits, decimals: Decimals }
+
+pub fn Field.fits(self, value: Number) -> Bool {
+  value / number.one < number.power_of_ten(@whole_digits) and value % number.step(@decimals) == 0
+}
+
+pub data Profile {
+  quantity: Field,
+  unit_price: Field,
+  amount: Field,  // for every sum of money other than a price
+  record_equations: List<Equation>,
+}
+
+pub fn Profile.fits(self, entry: Record) -> Bool {
+  @quantity.fits(entry.quantity)
+    and @unit_price.fits(entry.unit_price)
+    and @amount.fits(entry.gross)
+    and @amount.fits(entry.discount)
+    and @amount.fits(entry.surcharge)
+    and @amount.fits(entry.total)
+}
+
+pub fn Profile.broken_equation(self, entry: Record) -> read Equation? {
+  inputs = entry.inputs()
+  @record_equations.first_where(each => not each.holds(inputs))
+}
+
+pub fn Profile.accepts(self, entry: Record) -> Bool {
+  @fits(entry) and @broken_equation(entry) is none
+}
+
+// An unknown key is an error, so that a misspelled rule isn't silently left out.
+pub fn read(source: [u8]) -> Profile {
+  document = json.parse(source)
+  document.deny_unknown_names(["fields", "record_equations"])
+  fields = document.at("fields")
+  fields.deny_unknown_names(["quantity", "unit_price", "amount"])
+  Profile {
+    quantity: read_field(fields.at("quantity")),
+    unit_price: read_field(fields.at("unit_price")),
+    amount: read_field(fields.at("amount")),
+    record_equations: read_equations(document.at("record_equations")),
+  }
+}
+
+fn read_field(node: json.Node) -> Field {
+  node.deny_unknown_names(["whole_digits", "decimals"])
+  Field {
+    whole_digits: node.at("whole_digits").int(1, number.max_whole_digits),
+    decimals: node.at("decimals").int(0, number.max_decimals),
+  }
+}
+
+fn read_equations(list: json.Node) -> List<Equation> {
+  list.items().map(node => {
+    source = node.text()
+    equation.parse(source, record.input_names) catch cause { fail BadEquation { source, cause } }
+  })
+}
+
+pub data BadEquation { source: Text, cause: scan.ParseError }
+
+pub BadEquation is Shown {
+  fn text(self) -> Text { "in `{@source}`, column {@cause.column}: {@cause.message}" }
+}

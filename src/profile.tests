@@ -1,0 +1,49 @@
+const sample = `
+  {
+    "fields": {
+      "quantity": {"whole_digits": 3, "decimals": 3},
+      "unit_price": {"whole_digits": 2, "decimals": 2},
+      "amount": {"whole_digits": 4, "decimals": 2}
+    },
+    "record_equations": ["gross = round(quantity * unit_price, 2)", "discount <= 1"]
+  }
+  `
+
+fn accepts(quantity: Str, price: Str, gross: Str, total: Str) -> Bool {
+  values = [quantity, price, gross, total].map(each => number.read(each) else panic("not a number"))
+  read(sample).accepts(Record.new(values[0], values[1], values[2], values[3]))
+}
+
+fn complaint(from: Str, to: Str) -> Text {
+  _ = read(sample.replace(from, to)) catch e {
+    return match e {
+      json.Error(error) => "{error.path}: {error.reason}"
+      BadEquation(error) => "{error}"
+    }
+  }
+
+  "none"
+}
+
+test "a record has to pass every equation" {
+  expect accepts("3", "3.33", "9.99", "10.00")
+  expect not accepts("3", "3.33", "10.00", "10.00")
+  expect not accepts("3", "3.33", "9.99", "8.98")
+}
+
+test "a record has to fit every field" {
+  expect accepts("999.999", "10", "9999.99", "9999.99")
+  expect not accepts("1000", "1", "1000", "1000")
+  expect not accepts("1.0001", "1", "1", "1")
+  expect not accepts("1", "100", "100", "100")
+  expect not accepts("3", "3.333", "10", "10")
+  expect not accepts("500", "20", "10000", "9999.99")
+  expect not accepts("1", "1", "1", "1.001")
+}
+
+test "a mistake is reported with its place" {
+  expect complaint(`"decimals": 3`, `"decimals": 16`).starts_with("fields.quantity.decimals: ")
+  expect complaint("record_equations", "record_equation").starts_with("record_equation: ")
+  expect complaint("discount <=", "rebate <=")
+    .starts_with("in `rebate <= 1`, column 1: unknown name rebate")
+}

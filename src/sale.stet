@@ -1,0 +1,39 @@
+// A sale as the provider receives it. Its totals are right, but may not multiply out.
+import json
+import ./number { Number }
+
+pub type Quantity = Number where it > 0
+
+pub data Line {
+  item: Text,
+  tax_category: Text,
+  quantity: Quantity,
+  unit_price: Number,
+  total: Number,  // what the customer paid for this line
+}
+
+pub data Sale { id: Text, paid: Number, lines: List<Line> }
+
+// An unknown key is an error, since it might be a discount that the invoice would then leave out.
+pub fn read(source: [u8]) -> Sale fails json.Error {
+  document = json.parse(source)
+  document.deny_unknown_names(["id", "paid", "lines"])
+  Sale {
+    id: document.at("id").text(min: 1),
+    paid: number.from_json(document.at("paid")),
+    lines: document.at("lines").list(min_items: 1, node => read_line(node)),
+  }
+}
+
+fn read_line(node: json.Node) -> Line {
+  node.deny_unknown_names(["item", "tax_category", "quantity", "unit_price", "total"])
+  quantity = node.at("quantity")
+  Line {
+    item: node.at("item").text(min: 1),
+    tax_category: node.at("tax_category").text(min: 1),
+    quantity: Quantity.of(number.from_json(quantity))
+      else fail quantity.error("must be more than 0"),
+    unit_price: number.from_json(node.at("unit_price")),
+    total: number.from_json(node.at("total")),
+  }
+}

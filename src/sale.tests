@@ -1,0 +1,30 @@
+const sample = `
+  {"id": "A1", "paid": "10.00", "lines": [
+    {"item": "Pão", "tax_category": "ICMS 18", "quantity": 3, "unit_price": 3.33, "total": "10.00"}]}
+  `
+
+fn complaint(from: Str, to: Str) -> Text {
+  _ = read(sample.replace(from, to)) catch e { return "{e.path}: {e.reason}" }
+  "none"
+}
+
+test "numbers may be quoted or not" {
+  line = Line {
+    item: "Pão",
+    tax_category: "ICMS 18",
+    quantity: 3 * number.one,
+    unit_price: 333 * number.one / 100,
+    total: 10 * number.one,
+  }
+
+  expect read(sample) == Sale { id: "A1", paid: 10 * number.one, lines: [line] }
+}
+
+test "a mistake is reported with its place" {
+  expect complaint(`"quantity": 3`, `"quantity": 0`) == `lines[0].quantity: must be more than 0`
+  expect complaint(`3.33`, `-3.33`).starts_with(`lines[0].unit_price: must be 0 or more`)
+  expect complaint(`3.33`, `null`) == `lines[0].unit_price: must be a number`
+  expect complaint(`"paid": "10.00", `, "") == `paid: is needed`
+  expect complaint(`"total"`, `"discount": 1, "total"`).starts_with(`lines[0].discount`)
+  expect read(`{"id": "A1", "paid": 0, "lines": []}`) fails json.Error { path: "lines", .. }
+}
