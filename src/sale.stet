@@ -14,6 +14,15 @@ pub data Line {
 
 pub data Sale { id: Text, paid: Number, lines: List<Line> }
 
+// Returns none if the sum is too large for a Number.
+pub fn Sale.lines_total(self) -> Number? {
+  claim if result is some(total) { total == @lines.sum(line => line.total) }
+
+  var total: Number = 0
+  for line in @lines { total = try Number.of(total + line.total) }
+  total
+}
+
 // An unknown key is an error, since it might be a discount that the invoice would then leave out.
 pub fn read(source: [u8]) -> Sale fails json.Error {
   document = json.parse(source)

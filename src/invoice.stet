@@ -1,0 +1,96 @@
+// The finished invoice. Only `issue` can make one, so the rules that it claims hold for all output.
+import ./plan { Plan }
+import ./profile { Profile }
+import ./record { Record }
+import ./sale { Line, Sale }
+import ./number { Number }
+
+pub data Row {
+  line_number: Int,  // the line of the sale that this came from, counting from 1
+  item: Text,
+  tax_category: Text,
+  record: Record,
+}
+
+pub type Invoice { pub readonly id: Text, pub readonly paid: Number, pub readonly rows: List<Row> }
+
+// Writes each line by its plan. Returns none unless the profile accepts the result.
+pub fn issue(profile: Profile, sale: Sale, plans: [Plan]) -> Invoice? {
+  require plans.size == sale.lines.size
+
+  claim if result is some(invoice) { is_faithful(invoice, sale) }
+  claim if result is some(invoice) {
+    profile.amount.fits(invoice.paid) and every row in invoice.rows { profile.accepts(row.record) }
+  }
+
+  if sale.lines_total() != some(sale.paid) or not profile.amount.fits(sale.paid) { return none }
+  rows = all_rows(sale.lines, plans)
+  if not rows.all(row => profile.accepts(row.record)) { return none }
+  Invoice { id: sale.id, paid: sale.paid, rows }
+}
+
+pub spec fn is_faithful(invoice: Invoice, sale: Sale) -> Bool {
+  invoice.id == sale.id
+    and invoice.paid == sale.paid
+    and invoice.rows.sum(row => row.record.total) == sale.paid
+    and (every item: Text {
+      billed_quantity(invoice.rows, item) == sold_quantity(sale.lines, item)
+    })
+    and every category: Text {
+      billed_value(invoice.rows, category) == sold_value(sale.lines, category)
+    }
+}
+
+spec fn billed_quantity(rows: [Row], item: Text) -> Int {
+  rows.sum(row => if row.item == item { row.record.quantity } else { 0 })
+}
+
+spec fn sold_quantity(lines: [Line], item: Text) -> Int {
+  lines.sum(line => if line.item == item { line.quantity } else { 0 })
+}
+
+spec fn billed_value(rows: [Row], category: Text) -> Int {
+  rows.sum(row => if row.tax_category == category { row.record.total } else { 0 })
+}
+
+spec fn sold_value(lines: [Line], category: Text) -> Int {
+  lines.sum(line => if line.tax_category == category { line.total } else { 0 })
+}
+
+fn all_rows(lines: [Line], plans: [Plan]) -> List<Row> {
+  claim result.sum(row => row.record.total) == lines.sum(line => line.total)
+  claim every item: Text { billed_quantity(result, item) == sold_quantity(lines, item) }
+  claim every category: Text {
+    billed_value(result, category) == sold_value(lines, category)
+  }
+
+  var rows = List<Row>()
+  for at, line in lines {
+    invariant rows.sum(row => row.record.total) == lines[..at].sum(each => each.total)
+    invariant every item: Text {
+      billed_quantity(rows, item) == sold_quantity(lines[..at], item)
+    }
+
+    invariant every category: Text {
+      billed_value(rows, category) == sold_value(lines[..at], category)
+    }
+
+    rows.append(line_rows(at + 1, line, plans[at]))
+  }
+
+  rows
+}
+
+fn line_rows(line_number: Int, line: Line, plan: Plan) -> List<Row> {
+  claim result.sum(row => row.record.total) == line.total
+  claim every item: Text {
+    billed_quantity(result, item) == if line.item == item { line.quantity } else { 0 }
+  }
+
+  claim every category: Text {
+    billed_value(result, category) == if line.tax_category == category { line.total } else { 0 }
+  }
+
+  plan.records(line)
+    .map(record => Row { line_number, item: line.item, tax_category: line.tax_category, record })
+}

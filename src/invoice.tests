@@ -1,0 +1,23 @@
+import ./samples { number_of, profile_of, sale_of }
+
+fn as_listed(sale: Sale) -> List<Plan> { sale.lines.map(line => Plan.as_listed(line)) }
+
+test "each row names its line" {
+  sale = sale_of(["2 x 1.50 = 3", "1 x 4 = 4"])
+  invoice = issue(profile_of(), sale, as_listed(sale)) else panic("it multiplies out")
+  expect invoice.rows.map(row => row.line_number) == [1, 2]
+  expect invoice.rows.map(row => row.record.total) == [number_of("3"), number_of("4")]
+}
+
+test "one wrong record stops the whole invoice" {
+  sale = sale_of(["2 x 1.50 = 3", "3 x 3.33 = 10"])
+  expect issue(profile_of(), sale, as_listed(sale)) is none
+}
+
+test "the lines have to add up to an amount that fits" {
+  short = Sale { ..sale_of(["2 x 1.50 = 3"]), paid: number_of("3.01") }
+  expect issue(profile_of(), short, as_listed(short)) is none
+
+  large = sale_of(["9e6 x 1e6 = 9e12", "1e6 x 1e6 = 1e12"])
+  expect issue(profile_of(), large, as_listed(large)) is none
+}

@@ -1,0 +1,41 @@
+// Short ways for tests to write sales and profiles.
+import ./number { Number }
+import ./profile { Profile }
+import ./sale { Line, Sale }
+
+pub fn number_of(written: Str) -> Number { number.read(written) else panic("not a number") }
+
+// Reads a line such as "3 x 3.33 = 10.00".
+pub fn line_of(written: Str) -> Line {
+  [quantity, "x", unit_price, "=", total] = written.words().list() else panic("not a line")
+  Line {
+    item: "item",
+    tax_category: "standard",
+    quantity: number_of(quantity),
+    unit_price: number_of(unit_price),
+    total: number_of(total),
+  }
+}
+
+// A sale whose lines add up.
+pub fn sale_of(written: [Str]) -> Sale {
+  lines = written.map(each => line_of(each))
+  Sale { id: "A1", paid: lines.sum(line => line.total), lines }
+}
+
+pub const rounded = "gross = round(quantity * unit_price, 2)"
+
+pub fn profile_json(rule: Str = rounded) -> Text {
+  """
+    \{
+      "fields": \{
+        "quantity": \{"whole_digits": 11, "decimals": 4},
+        "unit_price": \{"whole_digits": 11, "decimals": 2},
+        "amount": \{"whole_digits": 13, "decimals": 2}
+      },
+      "record_equations": ["{rule}"]
+    }
+    """
+}
+
+pub fn profile_of(rule: Str = rounded) -> Profile { profile.read(profile_json(rule)) }
