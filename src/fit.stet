@@ -1,0 +1,62 @@
+// Turns a sale into an invoice, or says why it can't.
+import ./invoice { Invoice }
+import ./number { Number }
+import ./plan { Plan }
+import ./profile { Field, Profile }
+import ./record { Record }
+import ./sale { Line, Sale }
+
+pub data Unfixable { reason: Text }
+
+pub fn fit(profile: Profile, sale: Sale) -> Invoice fails Unfixable {
+  claim if succeeds { invoice.is_faithful(result, sale) }
+
+  check_field("the amount paid", sale.paid, profile.amount)
+  check_lines_add_up(profile, sale)
+
+  var plans = List<Plan>()
+  for at, line in sale.lines {
+    plan = fit_line(profile, line) catch e {
+      fail Unfixable { reason: "line {at + 1} ({line.item}): {e.reason}" }
+    }
+
+    plans.push(plan)
+  }
+
+  invoice.issue(profile, sale, plans) else panic("the search chose a plan that isn't acceptable")
+}
+
+fn check_field(name: Str, value: Number, field: Field) {
+  if field.fits(value) { return }
+  length = "{field.whole_digits} whole digits and {field.decimals} decimals"
+  fail Unfixable { reason: "{name}, {number.text(value)}, doesn't fit in {length}" }
+}
+
+// A difference can't be repaired, since nothing says which tax category it belongs to.
+fn check_lines_add_up(profile: Profile, sale: Sale) {
+  total = sale.lines_total()
+  if total == some(sale.paid) { return }
+  decimals = profile.amount.decimals
+  sum = total.map(value => number.text(value, decimals)) else "more than any field holds"
+  fail Unfixable {
+    reason: "its lines add up to {sum}, but {number.text(sale.paid, decimals)} was paid",
+  }
+}
+
+fn fit_line(profile: Profile, line: Line) -> Plan {
+  check_field("the quantity", line.quantity, profile.quantity)
+  check_field("the total", line.total, profile.amount)
+  plan = Plan.as_listed(line)
+  if plan.records(line).all(each => profile.accepts(each)) { return plan }
+  fail Unfixable { reason: "{fault(profile, line)}, and no permitted repair was found" }
+}
+
+// Says what's wrong with the line as it was listed.
+fn fault(profile: Profile, line: Line) -> Text {
+  price = number.text(line.unit_price, profile.unit_price.decimals)
+  broken = profile.broken_equation(
+    Record.new(line.quantity, line.unit_price, line.total, line.total)
+  ) else return "the price, {price}, doesn't fit its field"
+  total = number.text(line.total, profile.amount.decimals)
+  "{number.text(line.quantity)} at {price} for {total} breaks `{broken.source}`"
+}

@@ -1,0 +1,28 @@
+import ./samples { number_of, profile_of, sale_of }
+
+fn reason(profile: Profile, sale: Sale) -> Text {
+  _ = fit(profile, sale) catch e { return e.reason }
+  "it was fitted"
+}
+
+test "a sale whose lines don't add up to the amount paid is reported" {
+  short = Sale { ..sale_of(["2 x 1.50 = 3"]), paid: number_of("3.01") }
+  expect reason(profile_of(), short) == "its lines add up to 3.00, but 3.01 was paid"
+
+  huge = Sale { ..short, lines: List.filled(2, samples.line_of("1 x 9e17 = 9e17")) }
+  expect reason(profile_of(), huge).starts_with("its lines add up to more than any field holds")
+}
+
+test "a quantity or a total is never rounded to fit" {
+  expect reason(profile_of(), sale_of(["1.00001 x 1 = 1"]))
+    == "line 1 (item): the quantity, 1.00001, doesn't fit in 11 whole digits and 4 decimals"
+  expect reason(profile_of(), sale_of(["1 x 1 = 1.005"]))
+    == "the amount paid, 1.005, doesn't fit in 13 whole digits and 2 decimals"
+  expect reason(profile_of(), sale_of(["1 x 1 = 1.005", "1 x 1 = 0.995"]))
+    == "line 1 (item): the total, 1.005, doesn't fit in 13 whole digits and 2 decimals"
+}
+
+test "a price that's too long is reported" {
+  expect reason(profile_of(), sale_of(["1 x 5.899 = 5.90"]))
+    == "line 1 (item): the price, 5.899, doesn't fit its field, and no permitted repair was found"
+}
