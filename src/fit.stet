@@ -5,6 +5,7 @@ import ./plan { Plan }
 import ./profile { Field, Profile }
 import ./record { Record }
 import ./sale { Line, Sale }
+import ./search
 
 pub data Unfixable { reason: Text }
 
@@ -46,9 +47,8 @@ fn check_lines_add_up(profile: Profile, sale: Sale) {
 fn fit_line(profile: Profile, line: Line) -> Plan {
   check_field("the quantity", line.quantity, profile.quantity)
   check_field("the total", line.total, profile.amount)
-  plan = Plan.as_listed(line)
-  if plan.records(line).all(each => profile.accepts(each)) { return plan }
-  fail Unfixable { reason: "{fault(profile, line)}, and no permitted repair was found" }
+  search.gentlest_plan(profile, line)
+    else fail Unfixable { reason: "{fault(profile, line)}, and no permitted repair was found" }
 }
 
 // Says what's wrong with the line as it was listed.

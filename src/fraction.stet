@@ -75,6 +75,15 @@ pub fn Fraction.divided_by(self, other: Fraction) -> Fraction? {
   }
 }
 
+// Returns none unless the fraction is exactly a Number.
+pub fn Fraction.to_number(self) -> Number? {
+  claim if result is some(value) { @equals(value, number.one) }
+
+  division = try @numerator.mul(Integer.from_i128(number.one)).div_rem_floor(@denominator)
+  if not division.remainder.is_zero() { return none }
+  Number.of(try division.quotient.to_i128())
+}
+
 // Returns -1, 0 or 1, as this is less than, equal to or greater than `other`.
 pub fn Fraction.compare(self, other: Fraction) -> Int {
   claim result == (@top() * other.bottom() - other.top() * @bottom()).sign()

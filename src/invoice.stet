@@ -1,5 +1,5 @@
 // The finished invoice. Only `issue` can make one, so the rules that it claims hold for all output.
-import ./plan { Plan }
+import ./plan { Plan, Repair }
 import ./profile { Profile }
 import ./record { Record }
 import ./sale { Line, Sale }
@@ -9,6 +9,7 @@ pub data Row {
   line_number: Int,  // the line of the sale that this came from, counting from 1
   item: Text,
   tax_category: Text,
+  repair: Repair,
   record: Record,
 }
 
@@ -20,13 +21,19 @@ pub fn issue(profile: Profile, sale: Sale, plans: [Plan]) -> Invoice? {
 
   claim if result is some(invoice) { is_faithful(invoice, sale) }
   claim if result is some(invoice) {
-    profile.amount.fits(invoice.paid) and every row in invoice.rows { profile.accepts(row.record) }
+    profile.amount.fits(invoice.paid)
+      and every row in invoice.rows { is_acceptable(profile, sale, row) }
   }
 
   if sale.lines_total() != some(sale.paid) or not profile.amount.fits(sale.paid) { return none }
-  rows = all_rows(sale.lines, plans)
-  if not rows.all(row => profile.accepts(row.record)) { return none }
+  rows = all_rows(profile, sale.lines, plans)
+  if not rows.all(row => is_acceptable(profile, sale, row)) { return none }
   Invoice { id: sale.id, paid: sale.paid, rows }
+}
+
+fn is_acceptable(profile: Profile, sale: Sale, row: Row) -> Bool {
+  profile.accepts(row.record)
+    and profile.repairs.permit(sale.lines[row.line_number - 1], row.record)
 }
 
 pub spec fn is_faithful(invoice: Invoice, sale: Sale) -> Bool {
@@ -57,7 +64,7 @@ spec fn sold_value(lines: [Line], category: Text) -> Int {
   lines.sum(line => if line.tax_category == category { line.total } else { 0 })
 }
 
-fn all_rows(lines: [Line], plans: [Plan]) -> List<Row> {
+fn all_rows(profile: Profile, lines: [Line], plans: [Plan]) -> List<Row> {
   claim result.sum(row => row.record.total) == lines.sum(line => line.total)
   claim every item: Text { billed_quantity(result, item) == sold_quantity(lines, item) }
   claim every category: Text {
@@ -75,13 +82,13 @@ fn all_rows(lines: [Line], plans: [Plan]) -> List<Row> {
       billed_value(rows, category) == sold_value(lines[..at], category)
     }
 
-    rows.append(line_rows(at + 1, line, plans[at]))
+    rows.append(line_rows(profile, at + 1, line, plans[at]))
   }
 
   rows
 }
 
-fn line_rows(line_number: Int, line: Line, plan: Plan) -> List<Row> {
+fn line_rows(profile: Profile, line_number: Int, line: Line, plan: Plan) -> List<Row> {
   claim result.sum(row => row.record.total) == line.total
   claim every item: Text {
     billed_quantity(result, item) == if line.item == item { line.quantity } else { 0 }
@@ -91,6 +98,12 @@ fn line_rows(line_number: Int, line: Line, plan: Plan) -> List<Row> {
     billed_value(result, category) == if line.tax_category == category { line.total } else { 0 }
   }
 
-  plan.records(line)
-    .map(record => Row { line_number, item: line.item, tax_category: line.tax_category, record })
+  repair = plan.repair(profile, line)
+  plan.records(line).map(record => Row {
+    line_number,
+    item: line.item,
+    tax_category: line.tax_category,
+    repair,
+    record,
+  })
 }

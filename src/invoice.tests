@@ -21,3 +21,9 @@ test "the lines have to add up to an amount that fits" {
   large = sale_of(["9e6 x 1e6 = 9e12", "1e6 x 1e6 = 1e12"])
   expect issue(profile_of(), large, as_listed(large)) is none
 }
+
+test "a repair that isn't permitted is refused, though it passes the equations" {
+  sale = sale_of(["1 x 10 = 10.12"])
+  profile = profile_of(repairs: [samples.price_may_move])
+  expect issue(profile, sale, [:whole(number_of("10.12"), number_of("10.12"))]) is none
+}

@@ -12,7 +12,7 @@ fn sale_json(id: Str, quantity: Str, unit_price: Str, total: Str) -> Text {
 }
 
 const invoice_json: Text = `{"id":"A","paid":"3.00","records":[{"line":1,"item":"Pão",`
-  + `"tax_category":"T1","quantity":"2.0000","unit_price":"1.50",`
+  + `"tax_category":"T1","repair":"unchanged","quantity":"2.0000","unit_price":"1.50",`
   + `"gross":"3.00","discount":"0.00","surcharge":"0.00","total":"3.00"}]}`
   + "\n"
 

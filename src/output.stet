@@ -2,6 +2,7 @@
 import json { Json }
 import ./invoice { Invoice, Row }
 import ./number { spells }
+import ./plan { Repair }
 import ./profile { Profile }
 
 pub data PrintedInvoice is Json { id: Text, paid: Text, records: List<PrintedRecord> }
@@ -10,6 +11,7 @@ pub data PrintedRecord is Json {
   line: Int,
   item: Text,
   tax_category: Text,
+  repair: Repair,
   quantity: Text,
   unit_price: Text,
   gross: Text,
@@ -50,6 +52,7 @@ fn printed_record(profile: Profile, row: Row) -> PrintedRecord {
     line: row.line_number,
     item: row.item,
     tax_category: row.tax_category,
+    repair: row.repair,
     quantity: number.text(row.record.quantity, profile.quantity.decimals),
     unit_price: number.text(row.record.unit_price, profile.unit_price.decimals),
     gross: number.text(row.record.gross, profile.amount.decimals),

@@ -1,6 +1,7 @@
 // The ways to write one line of a sale. Whatever numbers a plan holds, its records keep the line's
 // quantity and total, so the search for a plan can't get those wrong.
 import ./number { Number }
+import ./profile { Profile }
 import ./record { Record }
 import ./sale { Line }
 
@@ -15,5 +16,18 @@ pub fn Plan.records(self, line: Line) -> List<Record> {
 
   match self {
     :whole(unit_price, gross) => [Record.new(line.quantity, unit_price, gross, line.total)]
+  }
+}
+
+pub fn Plan.is_acceptable(self, profile: Profile, line: Line) -> Bool {
+  @records(line).all(entry => profile.repairs.permit(line, entry) and profile.accepts(entry))
+}
+
+pub type Repair = unchanged | price
+
+pub fn Plan.repair(self, profile: Profile, line: Line) -> Repair {
+  match self {
+    :whole(price, _) if price == line.unit_price and profile.unit_price.fits(price) => :unchanged
+    :whole(_, _) => :price
   }
 }

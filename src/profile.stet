@@ -4,6 +4,7 @@ import scan
 import ./equation { Equation }
 import ./number { Decimals, Number, WholeDigits }
 import ./record { Record }
+import ./repairs { Repairs }
 
 pub data Field { whole_digits: WholeDigits, decimals: Decimals }
 
@@ -16,11 +17,17 @@ pub data Profile {
   unit_price: Field,
   amount: Field,  // for every sum of money other than a price
   record_equations: List<Equation>,
+  repairs: Repairs,
+}
+
+// The price's field, with every extra digit that a repair may use.
+pub fn Profile.longest_price(self) -> Field {
+  Field { ..@unit_price, decimals: @repairs.max_price_decimals }
 }
 
 pub fn Profile.fits(self, entry: Record) -> Bool {
   @quantity.fits(entry.quantity)
-    and @unit_price.fits(entry.unit_price)
+    and @longest_price().fits(entry.unit_price)
     and @amount.fits(entry.gross)
     and @amount.fits(entry.discount)
     and @amount.fits(entry.surcharge)
@@ -39,14 +46,16 @@ pub fn Profile.accepts(self, entry: Record) -> Bool {
 // An unknown key is an error, so that a misspelled rule isn't silently left out.
 pub fn read(source: [u8]) -> Profile {
   document = json.parse(source)
-  document.deny_unknown_names(["fields", "record_equations"])
+  document.deny_unknown_names(["fields", "record_equations", "repairs"])
   fields = document.at("fields")
   fields.deny_unknown_names(["quantity", "unit_price", "amount"])
+  unit_price = read_field(fields.at("unit_price"))
   Profile {
     quantity: read_field(fields.at("quantity")),
-    unit_price: read_field(fields.at("unit_price")),
+    unit_price,
     amount: read_field(fields.at("amount")),
     record_equations: read_equations(document.at("record_equations")),
+    repairs: repairs.read(document.at("repairs"), unit_price.decimals),
   }
 }
 

@@ -5,7 +5,8 @@ const sample = `
       "unit_price": {"whole_digits": 2, "decimals": 2},
       "amount": {"whole_digits": 4, "decimals": 2}
     },
-    "record_equations": ["gross = round(quantity * unit_price, 2)", "discount <= 1"]
+    "record_equations": ["gross = round(quantity * unit_price, 2)", "discount <= 1"],
+    "repairs": {"max_price_change": {"amount": "0.01", "percent": 1.5}}
   }
   `
 
@@ -46,4 +47,15 @@ test "a mistake is reported with its place" {
   expect complaint("record_equations", "record_equation").starts_with("record_equation: ")
   expect complaint("discount <=", "rebate <=")
     .starts_with("in `rebate <= 1`, column 1: unknown name rebate")
+}
+
+test "a limit is an amount plus a percentage" {
+  limit = read(sample).repairs.max_price_change
+  expect number.text(limit.on(200 * number.one)) == "3.01"
+  expect complaint("1.5", each("100.01", "1.005")).starts_with("repairs.max_price_change.percent: ")
+}
+
+test "the profile has to say how far a price may move" {
+  expect complaint(`"max_price_change": {"amount": "0.01", "percent": 1.5}`, "")
+    == "repairs.max_price_change: is needed"
 }

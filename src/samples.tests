@@ -25,7 +25,13 @@ pub fn sale_of(written: [Str]) -> Sale {
 
 pub const rounded = "gross = round(quantity * unit_price, 2)"
 
-pub fn profile_json(rule: Str = rounded) -> Text {
+pub const truncated = "gross = truncate(quantity * unit_price, 2)"
+pub const within_a_cent = "abs(gross - quantity * unit_price) <= 0.01"
+
+pub const no_repairs = `"max_price_change": {}`
+pub const price_may_move = `"max_price_change": {"amount": 0.01, "percent": 1}`
+
+pub fn profile_json(rule: Str = rounded, repairs: [Str] = [no_repairs]) -> Text {
   """
     \{
       "fields": \{
@@ -33,9 +39,12 @@ pub fn profile_json(rule: Str = rounded) -> Text {
         "unit_price": \{"whole_digits": 11, "decimals": 2},
         "amount": \{"whole_digits": 13, "decimals": 2}
       },
-      "record_equations": ["{rule}"]
+      "record_equations": ["{rule}"],
+      "repairs": \{{repairs.join(", ")}}
     }
     """
 }
 
-pub fn profile_of(rule: Str = rounded) -> Profile { profile.read(profile_json(rule)) }
+pub fn profile_of(rule: Str = rounded, repairs: [Str] = [no_repairs]) -> Profile {
+  profile.read(profile_json(rule, repairs))
+}

@@ -1,0 +1,54 @@
+// Which repairs a profile permits, and how far each may go.
+import json
+import ./number { Decimals, Number }
+import ./record { Record }
+import ./sale { Line }
+
+pub data Repairs { max_price_change: Limit, max_price_decimals: Decimals }
+
+type BasisPoints = Int where 0 <= it <= 10_000
+
+// A fixed amount plus a share of the number that's being repaired. The default permits nothing.
+pub data Limit { amount: Number = 0, share: BasisPoints = 0 }
+
+pub fn Limit.on(self, base: Number) -> i128 {
+  // A change is within the limit exactly when it's no more than the amount plus the share.
+  claim every change: i128 {
+    (change <= result) == ((change - @amount) * 10_000 <= base * @share)
+  }
+
+  @amount + base * @share / 10_000
+}
+
+// Whether a record may stand for all or part of this line.
+pub fn Repairs.permit(self, line: Line, entry: Record) -> Bool {
+  (entry.unit_price - line.unit_price).abs() <= @max_price_change.on(line.unit_price)
+    and entry.discount == 0
+    and entry.surcharge == 0
+}
+
+// `price_decimals` is how many a price has when it isn't repaired.
+pub fn read(node: json.Node, price_decimals: Decimals) -> Repairs fails json.Error {
+  node.deny_unknown_names(["max_price_change", "max_price_decimals"])
+  max_price_decimals = node.at("max_price_decimals").opt_int(price_decimals, number.max_decimals)
+  Repairs {
+    max_price_change: read_limit(node.at("max_price_change")),
+    max_price_decimals: max_price_decimals else price_decimals,
+  }
+}
+
+fn read_limit(node: json.Node) -> Limit {
+  node.deny_unknown_names(["amount", "percent"])
+  var limit = Limit {}
+  if node.get("amount") is some(amount) { limit.amount = number.from_json(amount) }
+  if node.get("percent") is some(percent) {
+    value = number.from_json(percent)
+    if value > 100 * number.one or number.decimals_needed(value) > 2 {
+      fail percent.error("must be 0 to 100, with up to 2 decimals")
+    }
+
+    limit.share = Int(value / number.step(2))
+  }
+
+  limit
+}
