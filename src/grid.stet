@@ -3,7 +3,11 @@ import ./fraction { Fraction }
 import ./number { Decimals, Number }
 import ./profile { Field }
 
-pub type Grid { pub readonly first: Number, pub readonly last: Number, decimals: Decimals }
+pub type Grid {
+  pub readonly first: Number,
+  pub readonly last: Number,
+  pub readonly decimals: Decimals,
+}
 
 // Returns none if the field can print nothing from `low` to `high`.
 pub fn Grid.within(field: Field, low: i128, high: i128) -> Grid? {
@@ -44,4 +48,21 @@ pub fn Grid.nearest_accepted(
   }
 
   accepted
+}
+
+// The value that's nearest to `exact`, and then those up to `reach` steps from it on either side.
+pub fn Grid.around(self, exact: Fraction, reach: Int) -> List<Number> {
+  nearest = @snap(exact, :half_up)
+  var values: List<Number> = [nearest]
+  for steps in 1..=reach {
+    distance = @step() * steps
+    if nearest + distance <= @last { values.push(nearest + distance) }
+    if nearest - distance >= @first { values.push(nearest - distance) }
+  }
+
+  values
+}
+
+pub fn Grid.covers(self, value: Fraction) -> Bool {
+  value.compare(Fraction.of(@first)) >= 0 and value.compare(Fraction.of(@last)) <= 0
 }

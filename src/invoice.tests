@@ -27,3 +27,22 @@ test "a repair that isn't permitted is refused, though it passes the equations" 
   profile = profile_of(repairs: [samples.price_may_move])
   expect issue(profile, sale, [:whole(number_of("10.12"), number_of("10.12"))]) is none
 }
+
+test "a split has to be permitted, and can't cut a unit or leave a part empty" {
+  sale = sale_of(["4 x 3.33 = 13.32"])
+  profile = profile_of("total = gross", [samples.price_may_move, `"split": true`])
+  expect issue(profile, sale, [split_off("1")]) is some(invoice) and invoice.rows.size == 2
+  expect issue(profile, sale, [split_off(each("0.5", "0", "4"))]) is none
+  expect issue(profile_of("total = gross", [samples.price_may_move]), sale, [split_off("1")])
+    is none
+}
+
+fn split_off(quantity: Str) -> Plan {
+  price = number_of("3.33")
+  :split(plan.Split {
+    low_price: price,
+    decimals: 2,
+    high_quantity: number_of(quantity),
+    high_total: price,
+  })
+}

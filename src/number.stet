@@ -42,6 +42,8 @@ pub table power_of_ten(exponent: Int) -> Int {
 // The gap between two neighboring numbers that have this many decimals.
 pub fn step(decimals: Decimals) -> Number { power_of_ten(max_decimals - decimals) }
 
+pub fn is_whole(value: Number) -> Bool { value % one == 0 }
+
 // The fewest decimals that show the whole value.
 pub fn decimals_needed(value: Number) -> Decimals {
   claim value % step(result) == 0

@@ -1,11 +1,15 @@
 // The ways to write one line of a sale. Whatever numbers a plan holds, its records keep the line's
 // quantity and total, so the search for a plan can't get those wrong.
-import ./number { Number }
+import ./number { Decimals, Number }
 import ./profile { Profile }
 import ./record { Record }
 import ./sale { Line }
 
-pub type Plan = whole(unit_price: Number, gross: Number)
+pub type Plan = whole(unit_price: Number, gross: Number) | split(Split)
+
+// Part of the quantity is sold at `low_price`, and the rest at the next price with as many
+// decimals.
+pub data Split { low_price: Number, decimals: Decimals, high_quantity: Number, high_total: Number }
 
 // The plan that repeats what the sale says.
 pub fn Plan.as_listed(line: Line) -> Plan { :whole(line.unit_price, line.total) }
@@ -16,6 +20,14 @@ pub fn Plan.records(self, line: Line) -> List<Record> {
 
   match self {
     :whole(unit_price, gross) => [Record.new(line.quantity, unit_price, gross, line.total)]
+    :split(split) => {
+      low_total = line.total - split.high_total
+      high_price = split.low_price + number.step(split.decimals)
+      [
+        Record.new(line.quantity - split.high_quantity, split.low_price, low_total, low_total),
+        Record.new(split.high_quantity, high_price, split.high_total, split.high_total),
+      ]
+    }
   }
 }
 
@@ -23,11 +35,12 @@ pub fn Plan.is_acceptable(self, profile: Profile, line: Line) -> Bool {
   @records(line).all(entry => profile.repairs.permit(line, entry) and profile.accepts(entry))
 }
 
-pub type Repair = unchanged | price
+pub type Repair = unchanged | price | split
 
 pub fn Plan.repair(self, profile: Profile, line: Line) -> Repair {
   match self {
     :whole(price, _) if price == line.unit_price and profile.unit_price.fits(price) => :unchanged
     :whole(_, _) => :price
+    :split(_) => :split
   }
 }

@@ -4,7 +4,7 @@ import ./number { Decimals, Number }
 import ./record { Record }
 import ./sale { Line }
 
-pub data Repairs { max_price_change: Limit, max_price_decimals: Decimals }
+pub data Repairs { max_price_change: Limit, max_price_decimals: Decimals, split: Bool }
 
 type BasisPoints = Int where 0 <= it <= 10_000
 
@@ -23,17 +23,24 @@ pub fn Limit.on(self, base: Number) -> i128 {
 // Whether a record may stand for all or part of this line.
 pub fn Repairs.permit(self, line: Line, entry: Record) -> Bool {
   (entry.unit_price - line.unit_price).abs() <= @max_price_change.on(line.unit_price)
+    and (entry.quantity == line.quantity or @permit_part(line, entry.quantity))
     and entry.discount == 0
     and entry.surcharge == 0
 }
 
+// A whole quantity may count things that can't be cut, so it's only split into whole ones.
+fn Repairs.permit_part(self, line: Line, quantity: Number) -> Bool {
+  @split and quantity > 0 and (number.is_whole(quantity) or not number.is_whole(line.quantity))
+}
+
 // `price_decimals` is how many a price has when it isn't repaired.
 pub fn read(node: json.Node, price_decimals: Decimals) -> Repairs fails json.Error {
-  node.deny_unknown_names(["max_price_change", "max_price_decimals"])
+  node.deny_unknown_names(["max_price_change", "max_price_decimals", "split"])
   max_price_decimals = node.at("max_price_decimals").opt_int(price_decimals, number.max_decimals)
   Repairs {
     max_price_change: read_limit(node.at("max_price_change")),
     max_price_decimals: max_price_decimals else price_decimals,
+    split: node.at("split").opt_bool() else false,
   }
 }
 

@@ -2,18 +2,21 @@
 // in which gross is near quantity times price, and keeps those that the profile accepts.
 import ./fraction { Fraction }
 import ./grid { Grid }
-import ./number { Decimals }
-import ./plan { Plan }
+import ./number { Decimals, Number }
+import ./plan { Plan, Split }
 import ./profile { Field, Profile }
 import ./sale { Line }
 
-type Attempt = as_listed | new_price(Decimals)
+type Attempt = as_listed | new_price(Decimals) | split(Decimals)
 
 // The least intrusive comes first.
 fn attempts(profile: Profile) -> List<Attempt> {
+  fewest = profile.unit_price.decimals
+  most = profile.repairs.max_price_decimals
   var order: List<Attempt> = [:as_listed]
-  for decimals in profile.unit_price.decimals..=profile.repairs.max_price_decimals {
-    order.push(:new_price(decimals))
+  for decimals in fewest..=most { order.push(:new_price(decimals)) }
+  if profile.repairs.split {
+    for decimals in fewest..=most { order.push(:split(decimals)) }
   }
 
   order
@@ -34,6 +37,7 @@ fn Search.run(self, attempt: Attempt) -> Plan? {
   match attempt {
     :as_listed => @if_acceptable(Plan.as_listed(@line))
     :new_price(decimals) => @new_price(decimals)
+    :split(decimals) => @split(decimals)
   }
 }
 
@@ -65,4 +69,55 @@ fn Search.new_price(self, decimals: Decimals) -> Plan? {
     each => @accepts(:whole(each, @line.total)),
   )
   :whole(price, @line.total)
+}
+
+// Tries whole units first, and then ever finer parts of the quantity.
+fn Search.split(self, price_decimals: Decimals) -> Plan? {
+  prices = try @prices(price_decimals)
+  if prices.first == prices.last { return none }
+  targets = @split_targets().filter(target => prices.covers(@price_for(target)))
+
+  finest = if number.is_whole(@line.quantity) { 0 } else { @profile.quantity.decimals }
+  for decimals in 0..=finest {
+    parts =
+      Grid.within(Field { ..@profile.quantity, decimals }, 1, @line.quantity - 1) else continue
+    for target in targets {
+      if @split_for(target, prices, parts) is some(plan) { return plan }
+    }
+  }
+
+  none
+}
+
+// The amounts that a split's exact products might add up to. Each part is rounded by itself, so the
+// total may only be reached from a little to one side: two truncated parts lose about a cent.
+fn Search.split_targets(self) -> List<Fraction> {
+  total = Fraction.of(@line.total)
+  cent = number.step(@profile.amount.decimals)
+  var targets: List<Fraction> = [total]
+  for offset in [Fraction.of(cent / 2), Fraction.of(cent)] {
+    targets.push(total.plus(offset))
+    targets.push(total.minus(offset))
+  }
+
+  targets
+}
+
+// Tries the splits whose exact products add up to about `target`.
+fn Search.split_for(self, target: Fraction, prices: Grid, parts: Grid) -> Plan? {
+  step = prices.step()
+  low_price: Number = min(prices.snap(@price_for(target), :floor), prices.last - step)
+  shortfall = target.minus(Fraction.of(@line.quantity).times(Fraction.of(low_price)))
+  exact_part = shortfall.divided_by(Fraction.of(step)) else panic("a step is never 0")
+  totals = try Grid.within(@profile.amount, 0, @line.total)
+
+  for high_quantity in parts.around(exact_part, 2) {
+    product = Fraction.of(high_quantity).times(Fraction.of(low_price + step))
+    for high_total in totals.around(product, 1) {
+      plan = Plan.split(Split { low_price, decimals: prices.decimals, high_quantity, high_total })
+      if @accepts(plan) { return plan }
+    }
+  }
+
+  none
 }

@@ -1,4 +1,4 @@
-import ./number
+import ./repairs { Repairs }
 import ./samples {
   line_of, no_repairs, price_may_move, profile_of, rounded, truncated, within_a_cent,
 }
@@ -47,4 +47,46 @@ test "a price has no more digits than the profile permits" {
   expect fitted("3000 x 3.33 = 10000", [price_may_move, `"max_price_decimals": 5`]) == "unfixable"
   expect fitted("1 x 99999999999.99 = 1e11", [price_may_move, ten_decimals])
     == "price: 1 x 99999999999.995 = 100000000000.00"
+}
+
+const split = `"split": true`
+
+test "a line is split between adjacent prices" {
+  expect fitted("3 x 3.33 = 10", [price_may_move, split])
+    == "split: 2 x 3.33 = 6.66, 1 x 3.34 = 3.34"
+  expect fitted("3 x 3.34 = 10.01", [price_may_move, split], truncated)
+    == "split: 1 x 3.33 = 3.33, 2 x 3.34 = 6.68"
+  expect fitted("8.476 x 5.899 = 49.97", [price_may_move, split])
+    == "split: 3.476 x 5.89 = 20.47, 5 x 5.90 = 29.50"
+}
+
+test "extra digits come before a split" {
+  expect fitted("3 x 3.33 = 10", [price_may_move, split, ten_decimals])
+    == "price: 3 x 3.332 = 10.00"
+}
+
+test "a split uses extra digits only if the price can't move a whole cent" {
+  digits = `"max_price_decimals": 3`
+  expect fitted("3000 x 3.33 = 9991", [price_may_move, split, digits])
+    == "split: 2900 x 3.33 = 9657.00, 100 x 3.34 = 334.00"
+  expect fitted("3000 x 3.33 = 9991", [`"max_price_change": {"amount": 0.005}`, split, digits])
+    == "split: 2000 x 3.33 = 6660.00, 1000 x 3.331 = 3331.00"
+}
+
+test "things that are counted are never cut" {
+  // Prices go in steps of 0.10 here, so only 2.5 at 1.00 and 0.5 at 1.10 would do.
+  coarse = `"max_price_change": {"amount": 1}`
+  profile = Profile {
+    ..profile_of(rounded, [coarse, split]),
+    unit_price: Field { whole_digits: 5, decimals: 1 },
+  }
+
+  tenths = Profile { ..profile, repairs: Repairs { ..profile.repairs, max_price_decimals: 1 } }
+  expect gentlest_plan(tenths, line_of("3 x 1 = 3.05")) is none
+  expect gentlest_plan(tenths, line_of("3.5 x 1 = 3.55")) is some(:split(_))
+}
+
+test "both of a split's prices stay within the limit" {
+  expect fitted("3 x 10 = 30.34", [price_may_move, split]) == "unfixable"
+  expect fitted("3 x 3.33 = 10", [no_repairs, split]) == "unfixable"
 }
