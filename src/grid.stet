@@ -28,6 +28,11 @@ pub fn Grid.snap(self, value: Fraction, rounding: Round) -> Number {
   value.rounded(@decimals, rounding).to_number() else panic("it's between two Numbers")
 }
 
+// The values just below and just above `exact`, which may be the same.
+pub fn Grid.neighbors(self, exact: Fraction) -> [Number; 2] {
+  [@snap(exact, :floor), @snap(exact, :ceiling)]
+}
+
 // Finds the accepted value that's nearest to `wanted`. It bisects, so it can miss that value unless
 // the accepted ones are a single range around `exact`, as they are for a rounding or a tolerance.
 pub fn Grid.nearest_accepted(
@@ -39,8 +44,7 @@ pub fn Grid.nearest_accepted(
   var refused = @snap(Fraction.of(wanted), :half_up)
   if accepts(refused) { return refused }
 
-  neighbors = [@snap(exact, :floor), @snap(exact, :ceiling)]
-  var accepted = try neighbors.first_where(value => accepts(value))
+  var accepted = try @neighbors(exact).first_where(value => accepts(value))
   step = @step()
   while (refused - accepted).abs() > step {
     middle: Number = accepted + (refused - accepted) / step / 2 * step

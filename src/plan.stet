@@ -35,10 +35,12 @@ pub fn Plan.is_acceptable(self, profile: Profile, line: Line) -> Bool {
   @records(line).all(entry => profile.repairs.permit(line, entry) and profile.accepts(entry))
 }
 
-pub type Repair = unchanged | price | split
+pub type Repair = unchanged | price | split | discount | surcharge
 
 pub fn Plan.repair(self, profile: Profile, line: Line) -> Repair {
   match self {
+    :whole(_, gross) if gross > line.total => :discount
+    :whole(_, gross) if gross < line.total => :surcharge
     :whole(price, _) if price == line.unit_price and profile.unit_price.fits(price) => :unchanged
     :whole(_, _) => :price
     :split(_) => :split

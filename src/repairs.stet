@@ -4,7 +4,13 @@ import ./number { Decimals, Number }
 import ./record { Record }
 import ./sale { Line }
 
-pub data Repairs { max_price_change: Limit, max_price_decimals: Decimals, split: Bool }
+pub data Repairs {
+  max_price_change: Limit,
+  max_price_decimals: Decimals,
+  split: Bool,
+  max_discount: Limit,
+  max_surcharge: Limit,
+}
 
 type BasisPoints = Int where 0 <= it <= 10_000
 
@@ -24,8 +30,8 @@ pub fn Limit.on(self, base: Number) -> i128 {
 pub fn Repairs.permit(self, line: Line, entry: Record) -> Bool {
   (entry.unit_price - line.unit_price).abs() <= @max_price_change.on(line.unit_price)
     and (entry.quantity == line.quantity or @permit_part(line, entry.quantity))
-    and entry.discount == 0
-    and entry.surcharge == 0
+    and entry.discount <= @max_discount.on(entry.total)
+    and entry.surcharge <= @max_surcharge.on(entry.total)
 }
 
 // A whole quantity may count things that can't be cut, so it's only split into whole ones.
@@ -35,13 +41,21 @@ fn Repairs.permit_part(self, line: Line, quantity: Number) -> Bool {
 
 // `price_decimals` is how many a price has when it isn't repaired.
 pub fn read(node: json.Node, price_decimals: Decimals) -> Repairs fails json.Error {
-  node.deny_unknown_names(["max_price_change", "max_price_decimals", "split"])
+  node.deny_unknown_names([
+    "max_price_change", "max_price_decimals", "split", "max_discount", "max_surcharge",
+  ])
   max_price_decimals = node.at("max_price_decimals").opt_int(price_decimals, number.max_decimals)
   Repairs {
     max_price_change: read_limit(node.at("max_price_change")),
     max_price_decimals: max_price_decimals else price_decimals,
     split: node.at("split").opt_bool() else false,
+    max_discount: read_optional_limit(node.get("max_discount")),
+    max_surcharge: read_optional_limit(node.get("max_surcharge")),
   }
+}
+
+fn read_optional_limit(node: json.Node?) -> Limit {
+  if node is some(given) { read_limit(given) } else { Limit {} }
 }
 
 fn read_limit(node: json.Node) -> Limit {

@@ -7,7 +7,13 @@ import ./plan { Plan, Split }
 import ./profile { Field, Profile }
 import ./sale { Line }
 
-type Attempt = as_listed | new_price(Decimals) | split(Decimals)
+// Each count of decimals is the price's.
+type Attempt =
+  | as_listed
+  | new_price(Decimals)
+  | split(Decimals)
+  | adjustment
+  | adjustment_with_new_price(Decimals)
 
 // The least intrusive comes first.
 fn attempts(profile: Profile) -> List<Attempt> {
@@ -19,6 +25,8 @@ fn attempts(profile: Profile) -> List<Attempt> {
     for decimals in fewest..=most { order.push(:split(decimals)) }
   }
 
+  order.push(:adjustment)
+  for decimals in fewest..=most { order.push(:adjustment_with_new_price(decimals)) }
   order
 }
 
@@ -38,6 +46,9 @@ fn Search.run(self, attempt: Attempt) -> Plan? {
     :as_listed => @if_acceptable(Plan.as_listed(@line))
     :new_price(decimals) => @new_price(decimals)
     :split(decimals) => @split(decimals)
+    :adjustment =>
+      @adjusted_gross(@line.unit_price).map(gross => Plan.whole(@line.unit_price, gross))
+    :adjustment_with_new_price(decimals) => @adjustment_with_new_price(decimals)
   }
 }
 
@@ -120,4 +131,26 @@ fn Search.split_for(self, target: Fraction, prices: Grid, parts: Grid) -> Plan? 
   }
 
   none
+}
+
+// The accepted gross at this price that leaves the smallest discount or surcharge.
+fn Search.adjusted_gross(self, price: Number) -> Number? {
+  total = @line.total
+  lowest = total - @profile.repairs.max_surcharge.on(total)
+  highest = total + @profile.repairs.max_discount.on(total)
+  amounts = try Grid.within(@profile.amount, lowest, highest)
+  product = Fraction.of(@line.quantity).times(Fraction.of(price))
+  amounts.nearest_accepted(total, product, gross => @accepts(:whole(price, gross)))
+}
+
+// The prices on either side of the exact one leave the smallest discount and the smallest
+// surcharge. This is how a line that's a little short is fitted when only discounts are permitted.
+fn Search.adjustment_with_new_price(self, decimals: Decimals) -> Plan? {
+  prices = try @prices(decimals)
+  options = prices.neighbors(@exact_price())
+    .filter_map(price => @adjusted_gross(price).map(gross => (price, gross)))
+  (price, gross) = try options.min_by(
+    ((price, gross)) => ((gross - @line.total).abs(), (price - @line.unit_price).abs())
+  )
+  :whole(price, gross)
 }

@@ -90,3 +90,43 @@ test "both of a split's prices stay within the limit" {
   expect fitted("3 x 10 = 30.34", [price_may_move, split]) == "unfixable"
   expect fitted("3 x 3.33 = 10", [no_repairs, split]) == "unfixable"
 }
+
+const discount = `"max_discount": {"amount": 0.05}`
+const surcharge = `"max_surcharge": {"amount": 0.05}`
+
+test "an adjustment keeps the listed price if it can" {
+  repairs = [price_may_move, discount, surcharge]
+  expect fitted("7 x 3.33 = 23.36", repairs) == "surcharge: 7 x 3.33 = 23.31"
+  expect fitted("7 x 3.33 = 23.30", repairs) == "discount: 7 x 3.33 = 23.31"
+}
+
+test "an adjustment is the last resort" {
+  expect fitted("3 x 3.33 = 10", [price_may_move, split, surcharge]).starts_with("split")
+  expect fitted("3 x 3.33 = 10", [price_may_move, ten_decimals, surcharge]).starts_with("price")
+}
+
+test "an adjustment is as small as the equations allow" {
+  expect fitted("3 x 3.33 = 10.05", [no_repairs, surcharge], within_a_cent)
+    == "surcharge: 3 x 3.33 = 10.00"
+}
+
+test "with only discounts, the price goes up a step" {
+  expect fitted("3 x 3.33 = 10", [price_may_move, discount]) == "discount: 3 x 3.34 = 10.02"
+}
+
+test "a long price is rounded toward the smaller adjustment" {
+  expect fitted("7 x 5.899 = 41.28", [price_may_move, discount, surcharge])
+    == "discount: 7 x 5.90 = 41.30"
+  expect fitted("7 x 5.899 = 41.25", [price_may_move, discount, surcharge])
+    == "surcharge: 7 x 5.89 = 41.23"
+}
+
+test "an adjustment stays within its limit" {
+  expect fitted("1 x 10 = 9.95", [no_repairs, discount]) == "discount: 1 x 10.00 = 10.00"
+  expect fitted(each("1 x 10 = 9.94", "1 x 10 = 10.01"), [no_repairs, discount]) == "unfixable"
+  expect fitted(each("1 x 10 = 10.06", "1 x 10 = 9.99"), [no_repairs, surcharge]) == "unfixable"
+
+  share = `"max_discount": {"percent": 1}`
+  expect fitted("1 x 101 = 100", [no_repairs, share]) == "discount: 1 x 101.00 = 101.00"
+  expect fitted("1 x 101.01 = 100", [no_repairs, share]) == "unfixable"
+}
