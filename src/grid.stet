@@ -66,7 +66,3 @@ pub fn Grid.around(self, exact: Fraction, reach: Int) -> List<Number> {
 
   values
 }
-
-pub fn Grid.covers(self, value: Fraction) -> Bool {
-  value.compare(Fraction.of(@first)) >= 0 and value.compare(Fraction.of(@last)) <= 0
-}

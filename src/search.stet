@@ -86,7 +86,8 @@ fn Search.new_price(self, decimals: Decimals) -> Plan? {
 fn Search.split(self, price_decimals: Decimals) -> Plan? {
   prices = try @prices(price_decimals)
   if prices.first == prices.last { return none }
-  targets = @split_targets().filter(target => prices.covers(@price_for(target)))
+  if not @is_in_reach(prices) { return none }
+  targets = @split_targets()
 
   finest = if number.is_whole(@line.quantity) { 0 } else { @profile.quantity.decimals }
   for decimals in 0..=finest {
@@ -98,6 +99,14 @@ fn Search.split(self, price_decimals: Decimals) -> Plan? {
   }
 
   none
+}
+
+// Whether these prices can come near enough to the total, if each of two parts gains a cent.
+fn Search.is_in_reach(self, prices: Grid) -> Bool {
+  total = Fraction.of(@line.total)
+  slack = Fraction.of(2 * number.step(@profile.amount.decimals))
+  @price_for(total.plus(slack)).compare(Fraction.of(prices.first)) >= 0
+    and @price_for(total.minus(slack)).compare(Fraction.of(prices.last)) <= 0
 }
 
 // The amounts that a split's exact products might add up to. Each part is rounded by itself, so the
@@ -114,6 +123,11 @@ fn Search.split_targets(self) -> List<Fraction> {
   targets
 }
 
+// How many quantities to try on each side of the exact one. At the edge of the permitted prices,
+// only a few splits round the right way, and a line can have billions, so this trades misses for
+// time.
+const split_reach = 30
+
 // Tries the splits whose exact products add up to about `target`.
 fn Search.split_for(self, target: Fraction, prices: Grid, parts: Grid) -> Plan? {
   step = prices.step()
@@ -122,7 +136,7 @@ fn Search.split_for(self, target: Fraction, prices: Grid, parts: Grid) -> Plan? 
   exact_part = shortfall.divided_by(Fraction.of(step)) else panic("a step is never 0")
   totals = try Grid.within(@profile.amount, 0, @line.total)
 
-  for high_quantity in parts.around(exact_part, 2) {
+  for high_quantity in parts.around(exact_part, split_reach) {
     product = Fraction.of(high_quantity).times(Fraction.of(low_price + step))
     for high_total in totals.around(product, 1) {
       plan = Plan.split(Split { low_price, decimals: prices.decimals, high_quantity, high_total })

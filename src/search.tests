@@ -130,3 +130,11 @@ test "an adjustment stays within its limit" {
   expect fitted("1 x 101 = 100", [no_repairs, share]) == "discount: 1 x 101.00 = 101.00"
   expect fitted("1 x 101.01 = 100", [no_repairs, share]) == "unfixable"
 }
+
+test "a split can reach a total that no permitted price does" {
+  expect fitted("1.5 x 3.01 = 4.53", [
+    `"max_price_change": {"amount": 0.005}`,
+    `"max_price_decimals": 3`,
+    split,
+  ]).starts_with("split")
+}
