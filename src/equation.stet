@@ -8,6 +8,8 @@ pub type Equation {
   left: Expression,
   comparison: Comparison,
   right: Expression,
+  // What each `sum(…)` adds up. In `left` and `right`, the sums are inputs that follow the names.
+  terms: List<Expression>,
 }
 
 type Expression =
@@ -41,12 +43,25 @@ table RoundingFunction | rounding: Round {
   truncate             | :down
 }
 
-// `inputs` has a value for each of the names that the equation was parsed with. An equation that
-// divides by zero doesn't hold.
+// `inputs` has a value for each of the names that the equation was parsed with, and then its
+// `sums`. An equation that divides by zero doesn't hold.
 pub fn Equation.holds(self, inputs: [Fraction]) -> Bool {
   left = @left.value(inputs) else return false
   right = @right.value(inputs) else return false
   @comparison.accepts(left.compare(right))
+}
+
+// The value of each `sum(…)`. A row has a value for each of the summed names. Returns none if a
+// term divides by zero.
+pub fn Equation.sums(self, rows: [List<Fraction>]) -> List<Fraction>? {
+  var sums = List<Fraction>()
+  for term in @terms {
+    var sum = Fraction.of(0)
+    for row in rows { sum = sum.plus(try term.value(row)) }
+    sums.push(sum)
+  }
+
+  sums
 }
 
 fn Comparison.accepts(self, order: Int) -> Bool {
@@ -88,11 +103,12 @@ fn Operator.apply(self, left: Fraction, right: Fraction) -> Fraction? {
 
 const word_bytes = ascii_set_where(c => c is 'a'..='z' | 'A'..='Z' | '0'..='9' | '_' | '.')
 
-type Parser { input: scan.Scanner, names: [Str] }
+type Parser { input: scan.Scanner, names: [Str], summed_names: [Str], terms: List<Expression> = [] }
 
-// `names` are the values that the equation may mention.
-pub fn parse(source: Str, names: [Str]) -> Equation {
-  var parser = Parser { input: scan.new(source), names }
+// `names` are the values that the equation may mention, and `summed_names` are those that it may
+// mention inside `sum(…)`. Without any of those, there's no `sum`.
+pub fn parse(source: Str, names: [Str], summed_names: [Str] = []) -> Equation {
+  var parser = Parser { input: scan.new(source), names, summed_names }
   parser.equation(source) catch TooDeep(_) { fail parser.input.error("this is nested too deeply") }
 }
 
@@ -102,7 +118,7 @@ fn Parser.equation(edit self, source: Str) -> Equation {
     else fail @input.error("expected =, <, <=, > or >=")
   right = @expression()
   @input.expect_end()
-  Equation { source, left, comparison, right }
+  Equation { source, left, comparison, right, terms: @terms }
 }
 
 fn Parser.expression(edit self) -> Expression {
@@ -152,6 +168,10 @@ fn Parser.operand(edit self) -> Expression {
     return call
   }
 
+  if @summed_names.has(word) {
+    fail @input.error_at(start, "{word} has to be inside a sum here")
+  }
+
   at = @names.find(word)
     else fail @input.error_at(start, "unknown name {word}: use {@names.join(", ")}")
   :input(at)
@@ -159,6 +179,7 @@ fn Parser.operand(edit self) -> Expression {
 
 fn Parser.arguments(edit self, function: Str, start: Size) -> Expression {
   if function == "abs" { return :abs(@expression()) }
+  if function == "sum" { return @sum(start) }
 
   rounder = RoundingFunction.from_name(function) else fail @input.error_at(
     start,
@@ -169,6 +190,14 @@ fn Parser.arguments(edit self, function: Str, start: Size) -> Expression {
   places = @input.eat_word(word_bytes).parse_digits(10) else fail @input.error(bad_decimals)
   decimals = Decimals.of(places) else fail @input.error(bad_decimals)
   :rounded(inner, decimals, rounder.rounding)
+}
+
+fn Parser.sum(edit self, start: Size) -> Expression {
+  if @summed_names.is_empty() { fail @input.error_at(start, "sum can't be used here") }
+  var inner = Parser { input: @input, names: @summed_names, summed_names: [] }
+  @terms.push(inner.expression())
+  @input = inner.input
+  :input(@names.size + @terms.size - 1)
 }
 
 const bad_decimals: Text = "expected a count of decimals from 0 to {number.max_decimals}"

@@ -49,3 +49,20 @@ test "any text is parsed or refused" (picks: List<u8>) {
   pieces = ["a", "1", "0", "-", "*", "/", "(", ")", "=", "<", ",", " ", "round(", "abs(", "é"]
   _ = is_true(picks.map(pick => pieces[Int(pick) % pieces.size]).join("")) catch _ {}
 }
+
+test "a sum adds up its term over the rows" {
+  rows: List<List<Fraction>> = [[Fraction.of(number.one)], [Fraction.of(3 * number.one)]]
+  equation = parse("a = sum(x * x) - sum(1)", ["a"], ["x"])
+  sums = equation.sums(rows) else panic("nothing is divided")
+  expect equation.holds([Fraction.of(8 * number.one)] + sums)
+  expect not equation.holds([Fraction.of(9 * number.one)] + sums)
+  expect parse("a = sum(1 / (x - 1))", ["a"], ["x"]).sums(rows) is none
+}
+
+test "each name belongs either inside a sum or outside one" {
+  expect parse(each("a = x", "a = sum(a)", "a = sum(sum(x))"), ["a"], ["x"]) fails scan.ParseError {
+    ..,
+  }
+
+  expect complaint("a = sum(b)") == "5: sum can't be used here"
+}

@@ -24,7 +24,17 @@ pub fn fit(profile: Profile, sale: Sale) -> Invoice fails Unfixable {
     plans.push(plan)
   }
 
+  if profile.broken_sale_equation(sale.paid, all_records(sale, plans)) is some(broken) {
+    fail Unfixable { reason: "its records break `{broken.source}`" }
+  }
+
   invoice.issue(profile, sale, plans) else panic("the search chose a plan that isn't acceptable")
+}
+
+fn all_records(sale: Sale, plans: [Plan]) -> List<Record> {
+  var records = List<Record>()
+  for at, line in sale.lines { records.append(plans[at].records(line)) }
+  records
 }
 
 fn check_field(name: Str, value: Number, field: Field) {

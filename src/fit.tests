@@ -26,3 +26,9 @@ test "a price that's too long is reported" {
   expect reason(profile_of(), sale_of(["1 x 5.899 = 5.90"]))
     == "line 1 (item): the price, 5.899, doesn't fit its field, and no permitted repair was found"
 }
+
+test "a broken sale equation is named" {
+  profile = profile_of(sale_rules: ["paid = sum(total)", "sum(1) <= 1"])
+  expect reason(profile, sale_of(["1 x 1 = 1", "1 x 2 = 2"]))
+    .starts_with("its records break `sum(1) <= 1`")
+}

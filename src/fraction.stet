@@ -23,9 +23,10 @@ pub fn Fraction.of(value: Number) -> Fraction {
 pub fn Fraction.plus(self, other: Fraction) -> Fraction {
   claim result.equals(@top() * other.bottom() + other.top() * @bottom(), @bottom() * other.bottom())
 
-  // This is the usual case, and it keeps a long sum's denominator from growing.
-  if @denominator.compare(other.denominator) == 0 {
-    return Fraction { numerator: @numerator.add(other.numerator), denominator: @denominator }
+  // Without this, a long sum's denominator would grow with every term.
+  if @denominator.div_rem_floor(other.denominator) is some(ratio) and ratio.remainder.is_zero() {
+    numerator = @numerator.add(other.numerator.mul(ratio.quotient))
+    return Fraction { numerator, denominator: copy @denominator }
   }
 
   Fraction {

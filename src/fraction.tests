@@ -26,3 +26,9 @@ test "a tie rounds as it's told to" {
   expect of("2.355").rounded(2, :half_even).matches("2.36")
   expect of("-2.349").rounded(2, :down).matches("-2.34")
 }
+
+test "a long sum of products stays small" {
+  var sum = of("0")
+  for _ in 0..1_000 { sum = sum.plus(of("1.5").times(of("0.2"))) }
+  expect sum.matches("300") and sum.denominator.magnitude.bit_length() < 200
+}

@@ -22,18 +22,24 @@ pub fn issue(profile: Profile, sale: Sale, plans: [Plan]) -> Invoice? {
   claim if result is some(invoice) { is_faithful(invoice, sale) }
   claim if result is some(invoice) {
     profile.amount.fits(invoice.paid)
+      and passes_sale_equations(profile, invoice.paid, invoice.rows)
       and every row in invoice.rows { is_acceptable(profile, sale, row) }
   }
 
   if sale.lines_total() != some(sale.paid) or not profile.amount.fits(sale.paid) { return none }
   rows = all_rows(profile, sale.lines, plans)
   if not rows.all(row => is_acceptable(profile, sale, row)) { return none }
+  if not passes_sale_equations(profile, sale.paid, rows) { return none }
   Invoice { id: sale.id, paid: sale.paid, rows }
 }
 
 fn is_acceptable(profile: Profile, sale: Sale, row: Row) -> Bool {
   profile.accepts(row.record)
     and profile.repairs.permit(sale.lines[row.line_number - 1], row.record)
+}
+
+fn passes_sale_equations(profile: Profile, paid: Number, rows: [Row]) -> Bool {
+  profile.broken_sale_equation(paid, rows.map(row => row.record)) is none
 }
 
 pub spec fn is_faithful(invoice: Invoice, sale: Sale) -> Bool {

@@ -46,3 +46,10 @@ fn split_off(quantity: Str) -> Plan {
     high_total: price,
   })
 }
+
+test "a sale equation is checked over all the records" {
+  sale = sale_of(["2 x 1.50 = 3", "1 x 4 = 4"])
+  expect issue(profile_of(sale_rules: ["paid = sum(gross)"]), sale, as_listed(sale)) is not none
+  expect issue(profile_of(sale_rules: ["sum(1) <= 1"]), sale, as_listed(sale)) is none
+  expect issue(profile_of(sale_rules: ["sum(1 / discount) >= 0"]), sale, as_listed(sale)) is none
+}

@@ -2,6 +2,7 @@
 import json
 import scan
 import ./equation { Equation }
+import ./fraction { Fraction }
 import ./number { Decimals, Number, WholeDigits }
 import ./record { Record }
 import ./repairs { Repairs }
@@ -17,6 +18,7 @@ pub data Profile {
   unit_price: Field,
   amount: Field,  // for every sum of money other than a price
   record_equations: List<Equation>,
+  sale_equations: List<Equation>,
   repairs: Repairs,
 }
 
@@ -43,10 +45,19 @@ pub fn Profile.accepts(self, entry: Record) -> Bool {
   @fits(entry) and @broken_equation(entry) is none
 }
 
+pub fn Profile.broken_sale_equation(self, paid: Number, records: [Record]) -> read Equation? {
+  if @sale_equations.is_empty() { return none }
+  rows = records.map(entry => entry.inputs())
+  @sale_equations.first_where(each => {
+    sums = each.sums(rows) else return true
+    not each.holds([Fraction.of(paid)] + sums)
+  })
+}
+
 // An unknown key is an error, so that a misspelled rule isn't silently left out.
 pub fn read(source: [u8]) -> Profile {
   document = json.parse(source)
-  document.deny_unknown_names(["fields", "record_equations", "repairs"])
+  document.deny_unknown_names(["fields", "record_equations", "sale_equations", "repairs"])
   fields = document.at("fields")
   fields.deny_unknown_names(["quantity", "unit_price", "amount"])
   unit_price = read_field(fields.at("unit_price"))
@@ -54,7 +65,11 @@ pub fn read(source: [u8]) -> Profile {
     quantity: read_field(fields.at("quantity")),
     unit_price,
     amount: read_field(fields.at("amount")),
-    record_equations: read_equations(document.at("record_equations")),
+    record_equations: read_equations(document.at("record_equations"), record.input_names, []),
+    sale_equations: match document.root().get("sale_equations") {
+      some(list) => read_equations(list, ["paid"], record.input_names)
+      none => []
+    },
     repairs: repairs.read(document.at("repairs"), unit_price.decimals),
   }
 }
@@ -67,10 +82,10 @@ fn read_field(node: json.Node) -> Field {
   }
 }
 
-fn read_equations(list: json.Node) -> List<Equation> {
+fn read_equations(list: json.Node, names: [Str], summed_names: [Str]) -> List<Equation> {
   list.items().map(node => {
     source = node.text()
-    equation.parse(source, record.input_names) catch cause { fail BadEquation { source, cause } }
+    equation.parse(source, names, summed_names) catch cause { fail BadEquation { source, cause } }
   })
 }
 

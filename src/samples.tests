@@ -1,4 +1,5 @@
 // Short ways for tests to write sales and profiles.
+import json
 import ./number { Number }
 import ./profile { Profile }
 import ./sale { Line, Sale }
@@ -31,7 +32,11 @@ pub const within_a_cent = "abs(gross - quantity * unit_price) <= 0.01"
 pub const no_repairs = `"max_price_change": {}`
 pub const price_may_move = `"max_price_change": {"amount": 0.01, "percent": 1}`
 
-pub fn profile_json(rule: Str = rounded, repairs: [Str] = [no_repairs]) -> Text {
+pub fn profile_json(
+  rule: Str = rounded,
+  repairs: [Str] = [no_repairs],
+  sale_rules: [Str] = [],
+) -> Text {
   """
     \{
       "fields": \{
@@ -40,11 +45,16 @@ pub fn profile_json(rule: Str = rounded, repairs: [Str] = [no_repairs]) -> Text 
         "amount": \{"whole_digits": 13, "decimals": 2}
       },
       "record_equations": ["{rule}"],
+      "sale_equations": [{sale_rules.map(each => json.quote(each)).join(", ")}],
       "repairs": \{{repairs.join(", ")}}
     }
     """
 }
 
-pub fn profile_of(rule: Str = rounded, repairs: [Str] = [no_repairs]) -> Profile {
-  profile.read(profile_json(rule, repairs))
+pub fn profile_of(
+  rule: Str = rounded,
+  repairs: [Str] = [no_repairs],
+  sale_rules: [Str] = [],
+) -> Profile {
+  profile.read(profile_json(rule, repairs, sale_rules))
 }
