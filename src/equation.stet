@@ -51,6 +51,11 @@ pub fn Equation.holds(self, inputs: [Fraction]) -> Bool {
   @comparison.accepts(left.compare(right))
 }
 
+// How far apart the two sides are, or none if one divides by zero.
+pub fn Equation.gap(self, inputs: [Fraction]) -> Fraction? {
+  (try @left.value(inputs)).minus(try @right.value(inputs)).abs()
+}
+
 // The value of each `sum(…)`. A row has a value for each of the summed names. Returns none if a
 // term divides by zero.
 pub fn Equation.sums(self, rows: [List<Fraction>]) -> List<Fraction>? {

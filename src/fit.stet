@@ -1,4 +1,5 @@
 // Turns a sale into an invoice, or says why it can't.
+import ./balance
 import ./invoice { Invoice }
 import ./number { Number }
 import ./plan { Plan }
@@ -25,7 +26,9 @@ pub fn fit(profile: Profile, sale: Sale) -> Invoice fails Unfixable {
   }
 
   if profile.broken_sale_equation(sale.paid, all_records(sale, plans)) is some(broken) {
-    fail Unfixable { reason: "its records break `{broken.source}`" }
+    plans = balance.plans(profile, sale) else fail Unfixable {
+      reason: "its records break `{broken.source}`, and no permitted repair was found",
+    }
   }
 
   invoice.issue(profile, sale, plans) else panic("the search chose a plan that isn't acceptable")

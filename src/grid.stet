@@ -37,11 +37,11 @@ pub fn Grid.neighbors(self, exact: Fraction) -> [Number; 2] {
 // the accepted ones are a single range around `exact`, as they are for a rounding or a tolerance.
 pub fn Grid.nearest_accepted(
   self,
-  wanted: Number,
+  wanted: Fraction,
   exact: Fraction,
   accepts: fn(Number) -> Bool,
 ) -> Number? {
-  var refused = @snap(Fraction.of(wanted), :half_up)
+  var refused = @snap(wanted, :half_up)
   if accepts(refused) { return refused }
 
   var accepted = try @neighbors(exact).first_where(value => accepts(value))

@@ -20,6 +20,10 @@ pub fn Record.new(quantity: Number, unit_price: Number, gross: Number, total: Nu
   Record { quantity, unit_price, gross, discount, surcharge, total }
 }
 
+pub fn Record.rounding_error(self) -> Fraction {
+  Fraction.of(@quantity).times(Fraction.of(@unit_price)).minus(Fraction.of(@gross)).abs()
+}
+
 // The names that an equation can use, in the order of `inputs`.
 pub const input_names: [Str; 6] = [
   "quantity", "unit_price", "gross", "discount", "surcharge", "total",

@@ -11,22 +11,32 @@ import ./sale { Line }
 type Attempt =
   | as_listed
   | new_price(Decimals)
+  | exact_price(Decimals)  // the one that multiplies out best, which a sale equation may need
   | split(Decimals)
   | adjustment
   | adjustment_with_new_price(Decimals)
+  | opposite_adjustment(Decimals)  // the larger of that attempt's two, for a sale equation too
 
 // The least intrusive comes first.
 fn attempts(profile: Profile) -> List<Attempt> {
   fewest = profile.unit_price.decimals
   most = profile.repairs.max_price_decimals
   var order: List<Attempt> = [:as_listed]
-  for decimals in fewest..=most { order.push(:new_price(decimals)) }
+  for decimals in fewest..=most {
+    order.push(:new_price(decimals))
+    order.push(:exact_price(decimals))
+  }
+
   if profile.repairs.split {
     for decimals in fewest..=most { order.push(:split(decimals)) }
   }
 
   order.push(:adjustment)
-  for decimals in fewest..=most { order.push(:adjustment_with_new_price(decimals)) }
+  for decimals in fewest..=most {
+    order.push(:adjustment_with_new_price(decimals))
+    order.push(:opposite_adjustment(decimals))
+  }
+
   order
 }
 
@@ -39,16 +49,25 @@ pub fn gentlest_plan(profile: Profile, line: Line) -> Plan? {
   none
 }
 
+// The plan from each attempt, if it found one. The least intrusive comes first, and a position
+// means the same attempt for every line.
+pub fn all_plans(profile: Profile, line: Line) -> List<Plan?> {
+  search = Search { profile, line }
+  attempts(profile).map(attempt => search.run(attempt))
+}
+
 type Search { profile: read Profile, line: read Line }
 
 fn Search.run(self, attempt: Attempt) -> Plan? {
   match attempt {
     :as_listed => @if_acceptable(Plan.as_listed(@line))
-    :new_price(decimals) => @new_price(decimals)
+    :new_price(decimals) => @price_near(Fraction.of(@line.unit_price), decimals)
+    :exact_price(decimals) => @price_near(@exact_price(), decimals)
     :split(decimals) => @split(decimals)
     :adjustment =>
       @adjusted_gross(@line.unit_price).map(gross => Plan.whole(@line.unit_price, gross))
-    :adjustment_with_new_price(decimals) => @adjustment_with_new_price(decimals)
+    :adjustment_with_new_price(decimals) => @adjustments(decimals).get(0)
+    :opposite_adjustment(decimals) => @adjustments(decimals).get(1)
   }
 }
 
@@ -72,13 +91,10 @@ fn Search.price_for(self, amount: Fraction) -> Fraction {
 
 fn Search.exact_price(self) -> Fraction { @price_for(Fraction.of(@line.total)) }
 
-fn Search.new_price(self, decimals: Decimals) -> Plan? {
+fn Search.price_near(self, wanted: Fraction, decimals: Decimals) -> Plan? {
   prices = try @prices(decimals)
-  price = try prices.nearest_accepted(
-    @line.unit_price,
-    @exact_price(),
-    each => @accepts(:whole(each, @line.total)),
-  )
+  price =
+    try prices.nearest_accepted(wanted, @exact_price(), each => @accepts(:whole(each, @line.total)))
   :whole(price, @line.total)
 }
 
@@ -154,17 +170,16 @@ fn Search.adjusted_gross(self, price: Number) -> Number? {
   highest = total + @profile.repairs.max_discount.on(total)
   amounts = try Grid.within(@profile.amount, lowest, highest)
   product = Fraction.of(@line.quantity).times(Fraction.of(price))
-  amounts.nearest_accepted(total, product, gross => @accepts(:whole(price, gross)))
+  amounts.nearest_accepted(Fraction.of(total), product, gross => @accepts(:whole(price, gross)))
 }
 
 // The prices on either side of the exact one leave the smallest discount and the smallest
-// surcharge. This is how a line that's a little short is fitted when only discounts are permitted.
-fn Search.adjustment_with_new_price(self, decimals: Decimals) -> Plan? {
-  prices = try @prices(decimals)
+// surcharge, and the smaller of those comes first. Often only one of them is permitted.
+fn Search.adjustments(self, decimals: Decimals) -> List<Plan> {
+  prices = @prices(decimals) else return []
   options = prices.neighbors(@exact_price())
     .filter_map(price => @adjusted_gross(price).map(gross => (price, gross)))
-  (price, gross) = try options.min_by(
-    ((price, gross)) => ((gross - @line.total).abs(), (price - @line.unit_price).abs())
-  )
-  :whole(price, gross)
+  options
+    .sorted_by(((price, gross)) => ((gross - @line.total).abs(), (price - @line.unit_price).abs()))
+    .map(((price, gross)) => Plan.whole(price, gross))
 }

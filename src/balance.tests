@@ -1,0 +1,47 @@
+import ./number
+import ./samples { price_may_move, profile_of, rounded, sale_of }
+
+const split = `"split": true`
+const adjust = `"max_discount": {"amount": 0.05}, "max_surcharge": {"amount": 0.05}`
+
+// Each line's repair and its first price.
+fn balanced(lines: [Str], repairs: [Str], sale_rules: [Str]) -> Text {
+  profile = profile_of(rounded, repairs, sale_rules)
+  sale = sale_of(lines)
+  chosen = plans(profile, sale) else return "unfixable"
+  List
+    .filled_by(lines.size, at => {
+      line = sale.lines[at]
+      "{chosen[at].repair(profile, line).name} {number.text(chosen[at].records(line)[0].unit_price)}"
+    })
+    .join(", ")
+}
+
+const third = "3 x 3.33 = 10"
+
+test "a limit on records gives up only as many splits as it has to" {
+  repairs = [price_may_move, split, adjust]
+  expect balanced([third, third, third], repairs, ["sum(1) <= 5"])
+    == "surcharge 3.33, split 3.33, split 3.33"
+  expect balanced([third, third], repairs, ["sum(1) < 3"]) == "surcharge 3.33, surcharge 3.33"
+  expect balanced([third, third], repairs, ["sum(1) <= 1"]) == "unfixable"
+}
+
+test "a limit on all surcharges turns one into a discount" {
+  expect balanced([third, third], [price_may_move, adjust], ["sum(surcharge) <= 0.01"])
+    == "discount 3.34, surcharge 3.33"
+}
+
+test "prices get more exact when the products are added up before they're rounded" {
+  repairs = [price_may_move, `"max_price_decimals": 4`]
+  rule = "paid = round(sum(quantity * unit_price), 2)"
+  expect balanced([third, third, "1 x 2 = 2"], repairs, [rule])
+    == "price 3.333, price 3.332, unchanged 2"
+}
+
+test "a plan that makes a sum divide by zero isn't chosen" {
+  repairs = [price_may_move, split, adjust]
+  expect balanced([third], repairs, ["sum(1 / surcharge) > 0"]) == "surcharge 3.33"
+  expect balanced([third], repairs, ["1 / sum(surcharge) > 0"]) == "surcharge 3.33"
+  expect balanced([third], repairs, ["sum(1 / 0) > 0"]) == "unfixable"
+}
