@@ -45,8 +45,11 @@ pub fn plans(profile: Profile, sale: Sale) -> List<Plan>? {
 
   chosen: List<Size> = List.filled(choices.size, 0)
   var balance = Balance { profile, paid: sale.paid, choices, chosen, sums }
-  while not balance.passes(balance.sums) {
-    if not balance.move_nearer() { return none }
+  if not balance.settle() {
+    // Roundings that nearly cancel make every single change look worse, so start again without
+    // them.
+    balance.choose_most_exact()
+    if not balance.settle() { return none }
   }
 
   while balance.take_back() {}
@@ -105,6 +108,27 @@ fn Balance.miss(self, sums: Sums) -> Miss {
 
 fn Balance.passes(self, sums: Sums) -> Bool { @miss(sums).broken == 0 }
 
+fn Balance.choose_most_exact(edit self) {
+  for line in 0..@chosen.size {
+    for choice in 0..@choices[line].size {
+      if @is_more_exact(line, choice) { @choose(line, choice) }
+    }
+  }
+}
+
+fn Balance.is_more_exact(self, line: Size, choice: Size) -> Bool {
+  @choices[line][choice].rounding.compare(@current(line).rounding) < 0
+}
+
+// Returns false if it gets stuck before the sale passes.
+fn Balance.settle(edit self) -> Bool {
+  while not @passes(@sums) {
+    if not @move_nearer() { return false }
+  }
+
+  true
+}
+
 // Offers each line each of its choices, with the gentler ones of all lines first, until the sale
 // passes. Returns false if none was taken.
 fn Balance.move_nearer(edit self) -> Bool {
@@ -123,8 +147,7 @@ fn Balance.move_nearer(edit self) -> Bool {
 
     // An equation that rounds a sum may not notice one line's change, so a tie goes to the choice
     // that multiplies out better. Every move lowers the miss or the rounding, so moves run out.
-    is_more_exact = @choices[line][choice].rounding.compare(@current(line).rounding) < 0
-    if order < 0 or (order == 0 and is_more_exact) {
+    if order < 0 or (order == 0 and @is_more_exact(line, choice)) {
       @choose(line, choice)
       miss = offered
       has_moved = true

@@ -45,3 +45,10 @@ test "a plan that makes a sum divide by zero isn't chosen" {
   expect balanced([third], repairs, ["1 / sum(surcharge) > 0"]) == "surcharge 3.33"
   expect balanced([third], repairs, ["sum(1 / 0) > 0"]) == "unfixable"
 }
+
+test "roundings that nearly cancel don't hide an exact answer" {
+  // At 3.332 and 1.429 these are 0.004 short and 0.003 over, so mending either one looks worse.
+  lines = [third, "7 x 1.43 = 10"]
+  repairs = [price_may_move, split, `"max_price_decimals": 3`]
+  expect balanced(lines, repairs, ["paid = sum(quantity * unit_price)"]) == "split 3.33, split 1.42"
+}
