@@ -1,3 +1,5 @@
+import sim
+import ./repairs
 import ./samples { number_of, profile_of, sale_of }
 
 fn reason(profile: Profile, sale: Sale) -> Text {
@@ -31,4 +33,41 @@ test "a broken sale equation is named" {
   profile = profile_of(sale_rules: ["paid = sum(total)", "sum(1) <= 1"])
   expect reason(profile, sale_of(["1 x 1 = 1", "1 x 2 = 2"]))
     .starts_with("its records break `sum(1) <= 1`")
+}
+
+// Turns a generated number into one that a field with this many decimals could print.
+fn cut(value: Number, decimals: number.Decimals) -> Number { value - value % number.step(decimals) }
+
+// Sizes run to the ends of their ranges here, where the search's arithmetic could overflow.
+test "any sale is fitted or reported, whatever its sizes and the profile's" (
+  fields: [Field; 3],
+  limits: [repairs.Limit; 3],
+  max_price_decimals: number.Decimals,
+  listed: [(Number, Number, i8); 2],
+) {
+  var profile = profile_of(
+    sim.one_of([samples.rounded, samples.truncated, samples.within_a_cent, "total = gross"]),
+    sale_rules: [
+      sim.one_of(["paid = sum(total)", "sum(1) < 4", "paid = sum(quantity * unit_price)"]),
+    ],
+  )
+  (profile.quantity, profile.unit_price, profile.amount) = (fields[0], fields[1], fields[2])
+  profile.repairs = repairs.Repairs {
+    max_price_change: limits[0],
+    max_price_decimals: max(max_price_decimals, profile.unit_price.decimals),
+    split: true,
+    max_discount: limits[1],
+    max_surcharge: limits[2],
+  }
+
+  var given = Sale { id: "A1", paid: 0, lines: [] }
+  for (amount, unit_price, cents_off) in listed {
+    quantity = max(cut(amount, profile.quantity.decimals), number.step(profile.quantity.decimals))
+    product = quantity.mul_div(unit_price, number.one, :floor) else 0
+    near = product + number.step(profile.amount.decimals) * cents_off
+    total = cut(Number.of(near) else unit_price, profile.amount.decimals)
+    given.lines.push(Line { ..samples.line_of("1 x 1 = 1"), quantity, unit_price, total })
+    given.paid = given.lines_total() else 0
+    _ = fit(profile, given) catch _ {}
+  }
 }
