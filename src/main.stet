@@ -20,6 +20,9 @@ Options is cli.Cli { profile as "-p --profile PROFILE", sales as "SALES" }
 
 const some_sales_reported: u8 = 1
 const unusable_input: u8 = 2
+const output_lost: u8 = 3
+
+type OutputLost { cause: io.Error }
 
 fn main() -> u8 {
   options = cli.read<Options>("invoice-fit") catch e { return cli.report(e) }
@@ -39,8 +42,13 @@ fn main() -> u8 {
     if line.trim().is_empty() { return }
     if answer(rules, line, line_number) { fitted += 1 } else { reported += 1 }
   }) catch e {
-    report("{e}")
-    return unusable_input
+    (exit_code, message) = match e {
+      io.Error(error) => (unusable_input, "{error}")
+      OutputLost(lost) => (output_lost, "stopped at input line {line_number}: {lost.cause}")
+    }
+
+    report(message)
+    return exit_code
   }
 
   report("{fitted.with_noun("sale", "sales")} fitted, {reported} reported")
@@ -49,11 +57,11 @@ fn main() -> u8 {
 
 // Prints the invoice for one line of input and returns true, or else reports why there's none.
 fn answer(rules: Profile, line: [u8], line_number: Int) -> Bool {
-  claim if result {
-    Console.print.calls.size == 1 and fit.fit returned _
-  } else {
-    Console.print never called and report called
+  claim if succeeds and result {
+    io.write_stdout.calls.size == 1 and io.write_stdout returned _ and fit.fit returned _
   }
+
+  claim if succeeds and not result { io.write_stdout never called and report called }
 
   given = sale.read(line) catch e {
     report("input line {line_number}: not a valid sale: {describe(e)}")
@@ -65,7 +73,8 @@ fn answer(rules: Profile, line: [u8], line_number: Int) -> Bool {
     return false
   }
 
-  Console.print(output.json_line(rules, invoice))
+  // A buffered print's loss wouldn't show in the exit code of a run that also reported a sale.
+  io.write_stdout(output.json_line(rules, invoice) + "\n") catch cause { fail OutputLost { cause } }
   true
 }
 
