@@ -40,7 +40,16 @@ pub table power_of_ten(exponent: Int) -> Int {
 }
 
 // The gap between two neighboring numbers that have this many decimals.
-pub fn step(decimals: Decimals) -> Number { power_of_ten(max_decimals - decimals) }
+pub fn step(decimals: Decimals) -> Number {
+  claim result * power_of_ten(decimals) == one
+
+  power_of_ten(max_decimals - decimals)
+}
+
+// `spells` and every field's length rely on the table above.
+pub proof fn powers_are_right(exponent: WholeDigits) {
+  claim power_of_ten(0) == 1 and power_of_ten(exponent) == 10 * power_of_ten(exponent - 1)
+}
 
 pub fn is_whole(value: Number) -> Bool { value % one == 0 }
 

@@ -22,6 +22,7 @@ pub data PrintedRecord is Json {
 
 pub fn json_line(profile: Profile, invoice: Invoice) -> Text {
   claim json.try_decode<PrintedInvoice>(result) is some(printed)
+    and printed.id == invoice.id
     and spells(printed.paid.bytes, invoice.paid)
     and printed.records.size == invoice.rows.size
     and every at, row in invoice.rows { shows(printed.records[at], row) }

@@ -42,6 +42,8 @@ pub fn Profile.broken_equation(self, entry: Record) -> read Equation? {
 }
 
 pub fn Profile.accepts(self, entry: Record) -> Bool {
+  claim result == (@fits(entry) and every each in @record_equations { each.holds(entry.inputs()) })
+
   @fits(entry) and @broken_equation(entry) is none
 }
 

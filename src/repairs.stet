@@ -28,6 +28,12 @@ pub fn Limit.on(self, base: Number) -> i128 {
 
 // Whether a record may stand for all or part of this line.
 pub fn Repairs.permit(self, line: Line, entry: Record) -> Bool {
+  // What a profile doesn't mention never happens.
+  claim if result and @max_price_change == (Limit {}) { entry.unit_price == line.unit_price }
+  claim if result and not @split { entry.quantity == line.quantity }
+  claim if result and @max_discount == (Limit {}) { entry.gross <= entry.total }
+  claim if result and @max_surcharge == (Limit {}) { entry.gross >= entry.total }
+
   (entry.unit_price - line.unit_price).abs() <= @max_price_change.on(line.unit_price)
     and (entry.quantity == line.quantity or @permit_part(line, entry.quantity))
     and entry.discount <= @max_discount.on(entry.total)
