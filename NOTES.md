@@ -20,3 +20,14 @@ SPEC.md is a short brief. These are the answers that the program assumes, for th
 5. Only the repairs that the profile permits are used, and only as far as it permits.
 6. No line gets a more intrusive repair when a gentler one was found that works.
 7. No sale goes missing: each is either printed whole or reported.
+
+## Other rules
+- A whole quantity is only split into whole quantities, even if it's written as `3.000`, since it may
+  count things that can't be cut.
+- A line becomes at most two records, with the lower price first, and a split has no adjustment.
+- A quantity or a total that doesn't fit its field is never rounded. The sale is reported.
+- A quantity has to be more than 0. A price or a total may be 0, unless an equation forbids it.
+- A report names the first problem in a sale, and there may be more.
+- A line that passed by itself may still be repaired, if a sale equation needs that.
+- Invoices keep the order of their sales. Ids aren't checked for repeats, and blank lines are skipped.
+- A number is padded to its field's decimals. A price gets only the extra digits that it needs.

@@ -64,3 +64,25 @@ test "a bad profile or a missing file stops the run" with scenarios {
     expect run_command("-p profile.json x") == missing
   })
 }
+
+const example_profile: [u8] = embed "../examples/profile.json"
+const example_sales: [u8] = embed "../examples/sales.jsonl"
+
+test "the example shows each repair" with scenarios {
+  with_tool(() => {
+    write_file("profile.json", example_profile)
+    write_file("sales.jsonl", example_sales)
+    result = run_command("--profile profile.json sales.jsonl")
+    records =
+      result.stdout.lines().flat_map(line => json.decode<output.PrintedInvoice>(line).records)
+    expect records.map(each => "{each.repair.name} {each.quantity} x {each.unit_price}") == [
+      "unchanged 2.0000 x 4.50",
+      "price 3.3910 x 5.899",
+      "unchanged 4.0000 x 45.00",
+      "split 200.0000 x 0.33",
+      "split 100.0000 x 0.34",
+      "discount 1.0000 x 19.99",
+    ]
+    expect result.exit_code == 1 and result.stderr.contains("sale 1005 is unfixable")
+  })
+}
