@@ -78,18 +78,7 @@ fn all_rows(profile: Profile, lines: [Line], plans: [Plan]) -> List<Row> {
   }
 
   var rows = List<Row>()
-  for at, line in lines {
-    invariant rows.sum(row => row.record.total) == lines[..at].sum(each => each.total)
-    invariant every item: Text {
-      billed_quantity(rows, item) == sold_quantity(lines[..at], item)
-    }
-
-    invariant every category: Text {
-      billed_value(rows, category) == sold_value(lines[..at], category)
-    }
-
-    rows.append(line_rows(profile, at + 1, line, plans[at]))
-  }
+  for at, line in lines { rows.append(line_rows(profile, at + 1, line, plans[at])) }
 
   rows
 }

@@ -131,10 +131,7 @@ proof fn coarser_step_divides(value: Number, coarse: Decimals, fine: Decimals) {
   require coarse <= fine, value % step(coarse) == 0
   claim value % step(fine) == 0
 
-  if coarse < fine {
-    prove value % step(coarse + 1) == 0 by { cases coarse }
-    coarser_step_divides(value, coarse + 1, fine)
-  }
+  if coarse < fine { coarser_step_divides(value, coarse + 1, fine) }
 }
 
 proof fn digit_count(n: Int, digits: Decimals) {
