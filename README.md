@@ -64,7 +64,7 @@ one for splits don't try everything, and all of them assume that `gross` is abou
 `quantity * unit_price`. So "unfixable" means that no repair was found, not that none exists.
 
 ## How sure this is
-**Proved,** from the sale as it was read to the JSON that's printed:
+**Proved,** from the sale as it was read to its invoice's JSON:
 - The records' totals add up to the amount paid.
 - Each item keeps its total quantity, and each tax category keeps its value.
 - The printed digits are exactly the values that were checked.
@@ -74,10 +74,10 @@ The arithmetic and rounding that equations are built on are proved exact too.
 **Checked on every invoice** before it's printed, with a proof that the check can't be skipped: it
 fits the fields, passes every equation and uses only permitted repairs, within their limits.
 
-**Only tested:** reading sales and profiles, parsing and evaluating equations, that a split's prices
-are adjacent, that each sale is either printed or reported, and that the gentlest repair is found.
-One test compares the search with trying every repair on 40,000 small lines, and test/audit.py checks
-the built program's output with separate arithmetic.
+**Only tested:** reading sales and profiles, parsing and evaluating equations, padding numbers to
+their fields, that a split's prices are adjacent, that each sale's JSON is printed or else the sale is
+reported, and that the gentlest repair is found. One test compares the search with trying every repair
+on 40,000 small lines, and test/audit.py checks the built program's output with separate arithmetic.
 
 100,000 sales of three lines take about 3 seconds. A long sale that can't pass a sale equation is
 slower: 0.2 seconds for 990 lines, or over 20 if the equation sums a quotient.
