@@ -4,7 +4,7 @@
 // nearer to passing, and then takes back every change that turns out not to be needed.
 import ./fraction { Fraction }
 import ./number { Number }
-import ./plan { Plan }
+import ./plan { Intrusion, Plan }
 import ./profile { Profile }
 import ./record { Record }
 import ./sale { Line, Sale }
@@ -15,7 +15,7 @@ type Sums = List<List<Fraction>>
 
 type Choice {
   plan: Plan,
-  rank: Size,          // lower is less intrusive
+  intrusion: Intrusion,
   sums: Sums,          // what its records add to the sale's
   rounding: Fraction,  // how far their gross is from quantity times price
 }
@@ -30,7 +30,7 @@ fn Miss.compare(self, other: Miss) -> Int {
 type Balance {
   profile: read Profile,
   paid: Number,
-  choices: List<List<Choice>>,  // for each line, by rank
+  choices: List<List<Choice>>,  // for each line, with the gentlest first
   chosen: List<Size>,
   sums: Sums,
 }
@@ -58,14 +58,12 @@ pub fn plans(profile: Profile, sale: Sale) -> List<Plan>? {
 
 fn choices_for(profile: Profile, line: Line) -> List<Choice> {
   var choices = List<Choice>()
-  for rank, found in search.all_plans(profile, line) {
-    plan = found else continue
-    if choices.any(choice => choice.plan == plan) { continue }
+  for plan in search.all_plans(profile, line) {
     records = plan.records(line)
     sums = sums_of(profile, records) else continue
     var rounding = Fraction.of(0)
     for entry in records { rounding = rounding.plus(entry.rounding_error()) }
-    choices.push(Choice { plan, rank, sums, rounding })
+    choices.push(Choice { plan, intrusion: plan.intrusion(profile, line), sums, rounding })
   }
 
   choices
@@ -132,9 +130,9 @@ fn Balance.settle(edit self) -> Bool {
 // Offers each line each of its choices, with the gentler ones of all lines first, until the sale
 // passes. Returns false if none was taken.
 fn Balance.move_nearer(edit self) -> Bool {
-  var offers = List<(Size, Size, Size)>()
+  var offers = List<(Intrusion, Size, Size)>()
   for line, choices in @choices {
-    for at, choice in choices { offers.push((choice.rank, line, at)) }
+    for at, choice in choices { offers.push((choice.intrusion, line, at)) }
   }
 
   offers.sort()

@@ -52,3 +52,11 @@ test "roundings that nearly cancel don't hide an exact answer" {
   repairs = [price_may_move, split, `"max_price_decimals": 3`]
   expect balanced(lines, repairs, ["paid = sum(quantity * unit_price)"]) == "split 3.33, split 1.42"
 }
+
+test "a price is ranked by its change, whichever attempt found it" {
+  // 4.533 is nearest to the exact price, but 4.534 passes too, and is nearer to the listed one.
+  repairs = [price_may_move, `"max_price_decimals": 3`]
+  expect balanced(["0.9 x 4.55 = 4.08"], repairs, [
+    "abs(sum(gross - quantity * unit_price)) <= 0.002",
+  ]) == "price 4.534"
+}

@@ -46,3 +46,23 @@ pub fn Plan.repair(self, profile: Profile, line: Line) -> Repair {
     :split(_) => :split
   }
 }
+
+// Orders the plans for a line: by the kind of repair, then by the price's decimals, and then by the
+// size of the change. Lower is gentler.
+pub type Intrusion = (Int, Decimals, i128)
+
+pub fn Plan.intrusion(self, profile: Profile, line: Line) -> Intrusion {
+  match self {
+    :split(split) => (2, split.decimals, 0)
+    :whole(price, gross) => {
+      decimals = max(number.decimals_needed(price), profile.unit_price.decimals)
+      change = (price - line.unit_price).abs()
+      adjustment = (gross - line.total).abs()
+      if adjustment == 0 {
+        if change == 0 { (0, 0, 0) } else { (1, decimals, change) }
+      } else {
+        if change == 0 { (3, 0, adjustment) } else { (4, decimals, adjustment) }
+      }
+    }
+  }
+}

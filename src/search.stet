@@ -49,11 +49,16 @@ pub fn gentlest_plan(profile: Profile, line: Line) -> Plan? {
   none
 }
 
-// The plan from each attempt, if it found one. The least intrusive comes first, and a position
-// means the same attempt for every line.
-pub fn all_plans(profile: Profile, line: Line) -> List<Plan?> {
+// Every plan that an attempt found, with the least intrusive first. That isn't the order of the
+// attempts, since a late one may find a price that needs no adjustment after all.
+pub fn all_plans(profile: Profile, line: Line) -> List<Plan> {
   search = Search { profile, line }
-  attempts(profile).map(attempt => search.run(attempt))
+  var plans = List<Plan>()
+  for attempt in attempts(profile) {
+    if search.run(attempt) is some(plan) { plans.push_unique(plan) }
+  }
+
+  plans.sorted_by(plan => plan.intrusion(profile, line))
 }
 
 type Search { profile: read Profile, line: read Line }

@@ -3,14 +3,16 @@
 import decimal
 import random
 import ./number
+import ./profile { Profile }
+import ./sale { Line }
 import ./samples
 import ./search
 
-table Rule  | source: Str {
-  half_up   | "gross = round(quantity * unit_price, 2)"
-  half_even | "gross = round_even(quantity * unit_price, 2)"
-  truncated | "gross = truncate(quantity * unit_price, 2)"
-  tolerant  | "abs(gross - quantity * unit_price) <= 0.01"
+pub table Rule | source: Str {
+  half_up      | "gross = round(quantity * unit_price, 2)"
+  half_even    | "gross = round_even(quantity * unit_price, 2)"
+  truncated    | "gross = truncate(quantity * unit_price, 2)"
+  tolerant     | "abs(gross - quantity * unit_price) <= 0.01"
 }
 
 // Every gross that the rule accepts for a product.
@@ -27,7 +29,7 @@ fn Rule.grosses(self, product: Int) -> List<Int> {
   }
 }
 
-data Case {
+pub data Case {
   rule: Rule,
   quantity: Int,
   price: Int,
@@ -105,20 +107,27 @@ fn step_of(price: Int) -> Int {
   if price % 10 == 0 { 10 } else { 1 }
 }
 
-fn Case.searched(self) -> Outcome {
-  var profile = samples.profile_of(@rule.source, [
+pub fn Case.profile(self, sale_rules: [Str] = []) -> Profile {
+  repairs: List<Text> = [
     "\"max_price_change\": \{\"amount\": {decimal.text(@max_change, 3)}}",
     "\"max_price_decimals\": {if @has_extra_digit { 3 } else { 2 }}",
     "\"split\": {@may_split}",
     "\"max_discount\": \{\"amount\": {decimal.text(@max_discount, 2)}}",
     "\"max_surcharge\": \{\"amount\": {decimal.text(@max_surcharge, 2)}}",
-  ])
+  ]
+  var profile = samples.profile_of(@rule.source, repairs.map(each => each[..]), sale_rules)
   profile.quantity.decimals = 1
-  line = samples.line_of(
+  profile
+}
+
+pub fn Case.line(self) -> Line {
+  samples.line_of(
     "{decimal.text(@quantity, 1)} x {decimal.text(@price, 3)} = {decimal.text(@total, 2)}"
   )
+}
 
-  match search.gentlest_plan(profile, line) else return :unfixable {
+fn Case.searched(self) -> Outcome {
+  match search.gentlest_plan(@profile(), @line()) else return :unfixable {
     :split(split) => :split(if split.decimals == 2 { 10 } else { 1 })
     :whole(unit_price, gross) => {
       price = Int(unit_price / number.step(3))
@@ -133,7 +142,7 @@ fn Case.searched(self) -> Outcome {
   }
 }
 
-fn draw(edit rng: random.Rng) -> Case {
+pub fn draw(edit rng: random.Rng) -> Case {
   quantity = match rng.below(3) {
     0 => 1 + rng.below(40)
     1 => 10 + 10 * rng.below(30)

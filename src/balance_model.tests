@@ -1,0 +1,138 @@
+// Compares whole fitted sales with a model that tries every combination of the repairs that were
+// found for their lines. It has its own sale equations and its own order of repairs, in the plain
+// integers of search_model.tests.
+import random
+import ./fit
+import ./number
+import ./record { Record }
+import ./sale { Sale }
+import ./search
+import ./search_model { Case }
+
+data Part { quantity: Int, price: Int, gross: Int, total: Int }
+
+// One way to write a line.
+type Way = List<Part>
+
+fn way_of(records: [Record]) -> Way {
+  records.map(each => Part {
+    quantity: Int(each.quantity / number.step(1)),
+    price: Int(each.unit_price / number.step(3)),
+    gross: Int(each.gross / number.step(2)),
+    total: Int(each.total / number.step(2)),
+  })
+}
+
+table SaleRule       | source: Str {
+  few_records        | "sum(1) <= 4"
+  rounded_once       | "sum(gross) = round(sum(quantity * unit_price), 2)"
+  paid_rounded_once  | "paid = round(sum(quantity * unit_price), 2)"
+  nearly_exact       | "abs(sum(gross - quantity * unit_price)) <= 0.002"
+  no_net_surcharge   | "sum(surcharge) <= sum(discount)"
+  adjustments_cancel | "paid = sum(gross)"
+  little_adjustment  | "sum(discount + surcharge) <= 0.05"
+}
+
+fn SaleRule.holds(self, parts: [Part]) -> Bool {
+  products = parts.sum(each => each.quantity * each.price)
+  gross = parts.sum(each => each.gross)
+  paid = parts.sum(each => each.total)
+  match self {
+    :few_records => parts.size <= 4
+    :rounded_once => gross == (products + 50) / 100
+    :paid_rounded_once => paid == (products + 50) / 100
+    :nearly_exact => (gross * 100 - products).abs() <= 20
+    :no_net_surcharge => paid <= gross
+    :adjustments_cancel => paid == gross
+    :little_adjustment => parts.sum(each => (each.gross - each.total).abs()) <= 5
+  }
+}
+
+// The order in README.md's "Which repair is chosen". Lower is gentler.
+fn intrusion(line: Case, way: Way) -> (Int, Int, Int) {
+  decimals = if way.all(each => each.price % 10 == 0) { 2 } else { 3 }
+  [part] = way else return (2, decimals, 0)
+  change = (part.price - line.price).abs()
+  adjustment = (part.gross - part.total).abs()
+  match (change > 0, adjustment > 0) {
+    (false, false) => (0, 0, 0)
+    (true, false) => (1, decimals, change)
+    (false, true) => (3, 0, adjustment)
+    (true, true) => (4, decimals, adjustment)
+  }
+}
+
+data SaleCase { lines: List<Case>, rules: List<SaleRule> }
+
+fn SaleCase.passes(self, ways: [Way]) -> Bool {
+  parts = ways.flat_map(way => copy way)
+  @rules.all(rule => rule.holds(parts))
+}
+
+// Every choice of one found repair for each line.
+fn SaleCase.combinations(self) -> List<List<Way>> {
+  profile = @lines[0].profile()
+  var combinations: List<List<Way>> = [[]]
+  for case in @lines {
+    line = case.line()
+    ways = search.all_plans(profile, line).map(plan => way_of(plan.records(line)))
+    combinations = combinations.flat_map(before => ways.map(way => before + [way]))
+  }
+
+  combinations
+}
+
+// Whether some line is gentler in `ways`, and none is more intrusive.
+fn SaleCase.is_gentler(self, ways: [Way], than: [Way]) -> Bool {
+  var is_gentler = false
+  for at, line in @lines {
+    if intrusion(line, ways[at]) > intrusion(line, than[at]) { return false }
+    if intrusion(line, ways[at]) < intrusion(line, than[at]) { is_gentler = true }
+  }
+
+  is_gentler
+}
+
+fn SaleCase.fitted(self) -> List<Way>? {
+  profile = @lines[0].profile(@rules.map(rule => rule.source))
+  lines = @lines.map(case => case.line())
+  sale = Sale { id: "A1", paid: lines.sum(line => line.total), lines }
+  invoice = fit.fit(profile, sale) catch _ { return none }
+  invoice.rows.chunks_by(row => row.line_number).map(rows => way_of(rows.map(row => row.record)))
+}
+
+// The lines share the first one's profile, and each can be fitted by itself.
+fn draw(edit rng: random.Rng) -> SaleCase {
+  shared = search_model.draw(edit rng)
+  profile = shared.profile()
+  size = 1 + rng.below(4)
+  var lines = List<Case>()
+  while lines.size < size {
+    drawn = search_model.draw(edit rng)
+    line = Case { ..shared, quantity: drawn.quantity, price: drawn.price, total: drawn.total }
+    if search.gentlest_plan(profile, line.line()) is not none { lines.push(line) }
+  }
+
+  rules = List.filled_by(1 + rng.below(2), _ => SaleRule.all[rng.below(SaleRule.all.size)])
+  SaleCase { lines, rules }
+}
+
+test "no line of a fitted sale could have a gentler repair" {
+  set_time_limit(120s)
+  var rng = random.new(1), balanced = 0
+  for _ in 0..6_000 {
+    case = draw(edit rng)
+    chosen = case.fitted() else continue
+    combinations = case.combinations()
+    passing = combinations.filter(ways => case.passes(ways))
+    expect passing.has(chosen)
+
+    gentler = passing.filter(ways => case.is_gentler(ways, chosen) and changes(ways, chosen) == 1)
+    expect (case, gentler) == (case, [])
+    if chosen != combinations[0] { balanced += 1 }
+  }
+
+  expect balanced > 500
+}
+
+fn changes(a: [Way], b: [Way]) -> Int { List.filled_by(a.size, at => Int(a[at] != b[at])).sum() }
