@@ -1,7 +1,8 @@
 // Chooses other plans for a sale's lines, when the gentlest ones together break a sale equation.
 //
-// There are too many combinations to try, so it changes one line at a time for as long as that gets
-// nearer to passing, and then takes back every change that turns out not to be needed.
+// There can be too many combinations to try, so it changes one line at a time for as long as that
+// gets nearer to passing, and then takes back every change that turns out not to be needed. Where
+// the combinations that could still do better are few, it then tries them all.
 import ./fraction { Fraction }
 import ./number { Number }
 import ./plan { Intrusion, Plan }
@@ -49,10 +50,10 @@ pub fn plans(profile: Profile, sale: Sale) -> List<Plan>? {
     // Roundings that nearly cancel make every single change look worse, so start again without
     // them.
     balance.choose_most_exact()
-    if not balance.settle() { return none }
+    if not balance.settle() and not balance.try_everything() { return none }
   }
 
-  while balance.take_back() {}
+  while balance.take_back() or balance.take_back_together() {}
   List.filled_by(sale.lines.size, line => balance.current(line).plan)
 }
 
@@ -88,6 +89,7 @@ fn Balance.sums_with(self, line: Size, choice: Size) -> Sums {
 }
 
 fn Balance.choose(edit self, line: Size, choice: Size) {
+  if choice == @chosen[line] { return }
   @sums = @sums_with(line, choice)
   @chosen[line] = choice
 }
@@ -170,4 +172,47 @@ fn Balance.take_back(edit self) -> Bool {
   }
 
   has_changed
+}
+
+// Some lines can only have gentler choices if they all change at once. Returns false if none did.
+fn Balance.take_back_together(edit self) -> Bool {
+  before = List.filled_by(@chosen.size, line => @current(line).intrusion)
+  counts = List.filled_by(@chosen.size, line => {
+    @choices[line].count(choice => choice.intrusion <= before[line])
+  })
+
+  @try_combinations(counts, (line, choice) => choice.intrusion < before[line])
+}
+
+// Returns false if no combination passes, or there are too many to try.
+fn Balance.try_everything(edit self) -> Bool {
+  @try_combinations(@choices.map(choices => choices.size), (_, _) => true)
+}
+
+// This keeps a sale that can't pass to a few milliseconds.
+const max_combinations = 1_000
+
+// Looks among each line's first `counts[line]` choices for a combination that passes and has a
+// wanted choice in it. Returns false, and changes nothing, if it finds none.
+fn Balance.try_combinations(edit self, counts: [Int], is_wanted: fn(Size, Choice) -> Bool) -> Bool {
+  var combinations = 1
+  for count in counts {
+    combinations *= count
+    if combinations > max_combinations { return false }
+  }
+
+  before = copy @chosen
+  for combination in 0..combinations {
+    var rest = combination, has_wanted = false
+    for line, count in counts {
+      @choose(line, rest % count)
+      rest /= count
+      has_wanted = has_wanted or is_wanted(line, @current(line))
+    }
+
+    if has_wanted and @passes(@sums) { return true }
+  }
+
+  for line, choice in before { @choose(line, choice) }
+  false
 }

@@ -5,8 +5,8 @@ const split = `"split": true`
 const adjust = `"max_discount": {"amount": 0.05}, "max_surcharge": {"amount": 0.05}`
 
 // Each line's repair and its first price.
-fn balanced(lines: [Str], repairs: [Str], sale_rules: [Str]) -> Text {
-  profile = profile_of(rounded, repairs, sale_rules)
+fn balanced(lines: [Str], repairs: [Str], sale_rules: [Str], rule: Str = rounded) -> Text {
+  profile = profile_of(rule, repairs, sale_rules)
   sale = sale_of(lines)
   chosen = plans(profile, sale) else return "unfixable"
   List
@@ -59,4 +59,22 @@ test "a price is ranked by its change, whichever attempt found it" {
   expect balanced(["0.9 x 4.55 = 4.08"], repairs, [
     "abs(sum(gross - quantity * unit_price)) <= 0.002",
   ]) == "price 4.534"
+}
+
+test "two lines get gentler repairs together, where neither could alone" {
+  repairs = [`"max_price_change": {"amount": 0.018}`, `"max_price_decimals": 3`, split]
+  rule = "sum(gross) = round(sum(quantity * unit_price), 2)"
+  expect balanced(
+    ["1.5 x 2.781 = 4.15", "15 x 3.4 = 50.83"],
+    repairs,
+    [rule],
+    samples.within_a_cent,
+  ) == "price 2.77, price 3.388"
+}
+
+test "a short sale is fitted though no single change gets nearer to passing" {
+  repairs = [`"max_price_change": {"amount": 0.021}`, `"max_price_decimals": 3`, adjust]
+  rule = "paid = round(sum(quantity * unit_price), 2)"
+  expect balanced(["13.4 x 2.661 = 35.57", "0.5 x 3.08 = 1.53"], repairs, [rule])
+    == "surcharge 2.654, price 3.069"
 }

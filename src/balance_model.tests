@@ -69,13 +69,19 @@ fn SaleCase.passes(self, ways: [Way]) -> Bool {
   @rules.all(rule => rule.holds(parts))
 }
 
+// The repairs that the search finds for each line. search_model.tests judges that search.
+fn SaleCase.found(self) -> List<List<Way>> {
+  profile = @lines[0].profile()
+  @lines.map(case => {
+    line = case.line()
+    search.all_plans(profile, line).map(plan => way_of(plan.records(line)))
+  })
+}
+
 // Every choice of one found repair for each line.
 fn SaleCase.combinations(self) -> List<List<Way>> {
-  profile = @lines[0].profile()
   var combinations: List<List<Way>> = [[]]
-  for case in @lines {
-    line = case.line()
-    ways = search.all_plans(profile, line).map(plan => way_of(plan.records(line)))
+  for ways in @found() {
     combinations = combinations.flat_map(before => ways.map(way => before + [way]))
   }
 
@@ -102,10 +108,9 @@ fn SaleCase.fitted(self) -> List<Way>? {
 }
 
 // The lines share the first one's profile, and each can be fitted by itself.
-fn draw(edit rng: random.Rng) -> SaleCase {
+fn draw(edit rng: random.Rng, size: Int) -> SaleCase {
   shared = search_model.draw(edit rng)
   profile = shared.profile()
-  size = 1 + rng.below(4)
   var lines = List<Case>()
   while lines.size < size {
     drawn = search_model.draw(edit rng)
@@ -117,22 +122,50 @@ fn draw(edit rng: random.Rng) -> SaleCase {
   SaleCase { lines, rules }
 }
 
-test "no line of a fitted sale could have a gentler repair" {
+test "a short sale is fitted if its repairs can pass together, and none could be gentler" {
   set_time_limit(120s)
-  var rng = random.new(1), balanced = 0
+  var rng = random.new(1), balanced = 0, unfixable = 0
   for _ in 0..6_000 {
-    case = draw(edit rng)
-    chosen = case.fitted() else continue
+    size = 1 + rng.below(4)
+    case = draw(edit rng, size)
     combinations = case.combinations()
     passing = combinations.filter(ways => case.passes(ways))
-    expect passing.has(chosen)
+    chosen = case.fitted() else {
+      expect (case, passing) == (case, [])
+      unfixable += 1
+      continue
+    }
 
-    gentler = passing.filter(ways => case.is_gentler(ways, chosen) and changes(ways, chosen) == 1)
-    expect (case, gentler) == (case, [])
+    expect passing.has(chosen)
+    expect (case, passing.filter(ways => case.is_gentler(ways, chosen))) == (case, [])
     if chosen != combinations[0] { balanced += 1 }
   }
 
-  expect balanced > 500
+  expect balanced > 500 and unfixable > 500
 }
 
-fn changes(a: [Way], b: [Way]) -> Int { List.filled_by(a.size, at => Int(a[at] != b[at])).sum() }
+// These have too many combinations for the program or the model to try them all.
+test "no line of a long sale could have a gentler repair by itself" {
+  set_time_limit(120s)
+  var rng = random.new(2), balanced = 0
+  for _ in 0..600 {
+    size = 10 + rng.below(20)
+    case = draw(edit rng, size)
+    chosen = case.fitted() else continue
+    expect case.passes(chosen)
+
+    found = case.found()
+    for line, ways in found {
+      expect ways.has(chosen[line])
+      for way in ways {
+        var changed = copy chosen
+        changed[line] = way
+        expect not (case.is_gentler(changed, chosen) and case.passes(changed))
+      }
+    }
+
+    if chosen != found.map(ways => ways[0]) { balanced += 1 }
+  }
+
+  expect balanced > 50
+}
