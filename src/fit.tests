@@ -45,19 +45,24 @@ test "any sale is fitted or reported, whatever its sizes and the profile's" (
   max_price_decimals: number.Decimals,
   listed: [(Number, Number, i8); 2],
 ) {
-  var profile = profile_of(
+  equations = profile_of(
     sim.one_of([samples.rounded, samples.truncated, samples.within_a_cent, "total = gross"]),
     sale_rules: [
       sim.one_of(["paid = sum(total)", "sum(1) < 4", "paid = sum(quantity * unit_price)"]),
     ],
   )
-  (profile.quantity, profile.unit_price, profile.amount) = (fields[0], fields[1], fields[2])
-  profile.repairs = repairs.Repairs {
-    max_price_change: limits[0],
-    max_price_decimals: max(max_price_decimals, profile.unit_price.decimals),
-    split: true,
-    max_discount: limits[1],
-    max_surcharge: limits[2],
+  profile = Profile {
+    ..equations,
+    quantity: fields[0],
+    unit_price: fields[1],
+    amount: fields[2],
+    repairs: repairs.Repairs {
+      max_price_change: limits[0],
+      max_price_decimals: max(max_price_decimals, fields[1].decimals),
+      split: true,
+      max_discount: limits[1],
+      max_surcharge: limits[2],
+    },
   }
 
   var given = Sale { id: "A1", paid: 0, lines: [] }

@@ -19,7 +19,7 @@ pub type Invoice { pub readonly id: Text, pub readonly paid: Number, pub readonl
 pub fn issue(profile: Profile, sale: Sale, plans: [Plan]) -> Invoice? {
   require plans.size == sale.lines.size
 
-  claim if result is some(invoice) { is_faithful(invoice, sale) }
+  claim if result is some(invoice) { is_faithful(invoice, sale) and fits_fields(invoice, profile) }
   claim if result is some(invoice) {
     profile.amount.fits(invoice.paid)
       and passes_sale_equations(profile, invoice.paid, invoice.rows)
@@ -40,6 +40,11 @@ fn is_acceptable(profile: Profile, sale: Sale, row: Row) -> Bool {
 
 fn passes_sale_equations(profile: Profile, paid: Number, rows: [Row]) -> Bool {
   profile.broken_sale_equation(paid, rows.map(row => row.record)) is none
+}
+
+pub spec fn fits_fields(invoice: Invoice, profile: Profile) -> Bool {
+  profile.amount.can_hold(invoice.paid)
+    and every row in invoice.rows { profile.can_hold(row.record) }
 }
 
 pub spec fn is_faithful(invoice: Invoice, sale: Sale) -> Bool {

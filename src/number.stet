@@ -56,6 +56,7 @@ pub fn is_whole(value: Number) -> Bool { value % one == 0 }
 // The fewest decimals that show the whole value.
 pub fn decimals_needed(value: Number) -> Decimals {
   claim value % step(result) == 0
+  claim every fewer in 0..result { value % step(fewer) != 0 }
 
   for decimals in 0..max_decimals {
     if value % step(decimals) == 0 { return decimals }
@@ -93,12 +94,24 @@ pub fn from_json(node: json.Node) -> Number fails json.Error {
   read(written) else fail node.error("{requirement}")
 }
 
-// Whether someone who reads these digits, with their optional point, gets exactly `value`.
+pub spec fn before_point(printed: [u8]) -> [u8] { printed[..printed.find('.') else printed.size] }
+
+pub spec fn after_point(printed: [u8]) -> [u8] {
+  point = printed.find('.') else return []
+  printed[point + 1..]
+}
+
+spec fn is_digits(printed: [u8]) -> Bool {
+  printed.size > 0 and every byte in printed { '0' <= byte <= '9' }
+}
+
+// Whether this is just digits and an optional point, and someone who reads it gets exactly `value`.
 pub spec fn spells(printed: [u8], value: Int) -> Bool {
-  point = printed.find('.') else return value == value_of_digits(printed, 10) * one
-  whole = printed[..point]
-  fraction = printed[point + 1..]
-  fraction.size <= max_decimals
+  whole = before_point(printed)
+  fraction = after_point(printed)
+  is_digits(whole)
+    and (is_digits(fraction) or not printed.has('.'))
+    and fraction.size <= max_decimals
     and value
       == value_of_digits(whole, 10) * one + value_of_digits(fraction, 10) * step(fraction.size)
 }
@@ -106,6 +119,8 @@ pub spec fn spells(printed: [u8], value: Int) -> Bool {
 // Pads the value to `min_decimals`. It's never rounded, so it may have more.
 pub fn text(value: Number, min_decimals: Decimals = 0) -> Text {
   claim spells(result.bytes, value)
+  claim before_point(result.bytes) == decimal(value / one)
+  claim after_point(result.bytes).size == max(decimals_needed(value), min_decimals)
 
   decimals = max(decimals_needed(value), min_decimals)
   prove value % step(decimals) == 0 by {
@@ -123,7 +138,7 @@ pub fn text(value: Number, min_decimals: Decimals = 0) -> Text {
 
   proof number_reads_back(fraction, decimals)
   proof digit_count(fraction, decimals)
-  proof joined_at_point(decimal(whole), zero_padded(fraction, decimals), value)
+  proof joined_at_point(decimal(whole), zero_padded(fraction, decimals))
   "{whole}.{fraction.zero_pad(decimals)}"
 }
 
@@ -134,16 +149,15 @@ proof fn coarser_step_divides(value: Number, coarse: Decimals, fine: Decimals) {
   if coarse < fine { coarser_step_divides(value, coarse + 1, fine) }
 }
 
-proof fn digit_count(n: Int, digits: Decimals) {
-  require digits >= 1, 0 <= n < power_of_ten(digits)
+pub proof fn digit_count(n: Int, digits: WholeDigits) {
+  require 0 <= n < power_of_ten(digits)
   claim decimal(n).size <= digits
 
   if n >= 10 { digit_count(n / 10, digits - 1) }
 }
 
-proof fn joined_at_point(whole: [u8], fraction: [u8], value: Int) {
-  require not whole.has('.'), fraction.size <= max_decimals
-  require value
-    == value_of_digits(whole, 10) * one + value_of_digits(fraction, 10) * step(fraction.size)
-  claim spells(whole + ['.'] + fraction, value)
+proof fn joined_at_point(whole: [u8], fraction: [u8]) {
+  require not whole.has('.')
+  claim before_point(whole + ['.'] + fraction) == whole
+  claim after_point(whole + ['.'] + fraction) == fraction
 }

@@ -1,9 +1,9 @@
 // An invoice as it's printed. Numbers are strings, so that no reader drops or rounds a digit.
 import json { Json }
-import ./invoice { Invoice, Row }
-import ./number { spells }
+import ./invoice { Invoice, Row, fits_fields }
+import ./number { Decimals, Number, after_point, before_point, spells }
 import ./plan { Repair }
-import ./profile { Profile }
+import ./profile { Field, Profile }
 
 pub data PrintedInvoice is Json { id: Text, paid: Text, records: List<PrintedRecord> }
 
@@ -21,44 +21,74 @@ pub data PrintedRecord is Json {
 }
 
 pub fn json_line(profile: Profile, invoice: Invoice) -> Text {
+  proved require fits_fields(invoice, profile)
+
   claim json.try_decode<PrintedInvoice>(result) is some(printed)
     and printed.id == invoice.id
-    and spells(printed.paid.bytes, invoice.paid)
+    and shows_in(profile.amount, printed.paid, invoice.paid)
     and printed.records.size == invoice.rows.size
-    and every at, row in invoice.rows { shows(printed.records[at], row) }
+    and every at, row in invoice.rows { shows(profile, printed.records[at], row) }
 
   json.encode(PrintedInvoice {
     id: invoice.id,
-    paid: number.text(invoice.paid, profile.amount.decimals),
+    paid: padded(invoice.paid, profile.amount),
     records: invoice.rows.map(row => printed_record(profile, row)),
   })
 }
 
-// Whether the printed digits are exactly the values that were checked.
-spec fn shows(printed: PrintedRecord, row: Row) -> Bool {
-  printed.item == row.item
+// Whether all that's printed is exactly what was checked, and no longer than its field.
+spec fn shows(profile: Profile, printed: PrintedRecord, row: Row) -> Bool {
+  entry = row.record
+  printed.line == row.line_number
+    and printed.item == row.item
     and printed.tax_category == row.tax_category
-    and spells(printed.quantity.bytes, row.record.quantity)
-    and spells(printed.unit_price.bytes, row.record.unit_price)
-    and spells(printed.gross.bytes, row.record.gross)
-    and spells(printed.discount.bytes, row.record.discount)
-    and spells(printed.surcharge.bytes, row.record.surcharge)
-    and spells(printed.total.bytes, row.record.total)
+    and printed.repair == row.repair
+    and shows_in(profile.quantity, printed.quantity, entry.quantity)
+    and shows_up_to(
+      profile.repairs.max_price_decimals, profile.unit_price, printed.unit_price, entry.unit_price,
+    )
+    and shows_in(profile.amount, printed.gross, entry.gross)
+    and shows_in(profile.amount, printed.discount, entry.discount)
+    and shows_in(profile.amount, printed.surcharge, entry.surcharge)
+    and shows_in(profile.amount, printed.total, entry.total)
+}
+
+spec fn shows_in(field: Field, printed: Str, value: Number) -> Bool {
+  shows_up_to(field.decimals, field, printed, value)
+}
+
+// The number has the field's decimals, and goes on to `max_decimals` only as far as it needs to.
+spec fn shows_up_to(max_decimals: Decimals, field: Field, printed: Str, value: Number) -> Bool {
+  decimals = after_point(printed.bytes).size
+  spells(printed.bytes, value)
+    and before_point(printed.bytes).size <= field.whole_digits
+    and field.decimals <= decimals <= max_decimals
+    and (decimals == field.decimals or value % number.step(decimals - 1) != 0)
 }
 
 fn printed_record(profile: Profile, row: Row) -> PrintedRecord {
-  claim shows(result, row)
+  claim if profile.can_hold(row.record) { shows(profile, result, row) }
 
   PrintedRecord {
     line: row.line_number,
     item: row.item,
     tax_category: row.tax_category,
     repair: row.repair,
-    quantity: number.text(row.record.quantity, profile.quantity.decimals),
-    unit_price: number.text(row.record.unit_price, profile.unit_price.decimals),
-    gross: number.text(row.record.gross, profile.amount.decimals),
-    discount: number.text(row.record.discount, profile.amount.decimals),
-    surcharge: number.text(row.record.surcharge, profile.amount.decimals),
-    total: number.text(row.record.total, profile.amount.decimals),
+    quantity: padded(row.record.quantity, profile.quantity),
+    unit_price: padded(row.record.unit_price, profile.unit_price),
+    gross: padded(row.record.gross, profile.amount),
+    discount: padded(row.record.discount, profile.amount),
+    surcharge: padded(row.record.surcharge, profile.amount),
+    total: padded(row.record.total, profile.amount),
   }
+}
+
+fn padded(value: Number, field: Field) -> Text {
+  claim every decimals in field.decimals..=number.max_decimals {
+    if (Field { ..field, decimals }).can_hold(value) { shows_up_to(decimals, field, result, value) }
+  } by {
+    profile.has_few_digits(Field { ..field, decimals }, value)
+  }
+
+  number.text(value, field.decimals)
 }

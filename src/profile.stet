@@ -9,8 +9,25 @@ import ./repairs { Repairs }
 
 pub data Field { whole_digits: WholeDigits, decimals: Decimals }
 
+// Whether the value is a count of the field's last place, with no more digits than the field has.
+pub spec fn Field.can_hold(self, value: Int) -> Bool {
+  scaled = value * 10.power(@decimals)
+  scaled % number.one == 0 and scaled / number.one < 10.power(@whole_digits + @decimals)
+}
+
 pub fn Field.fits(self, value: Number) -> Bool {
+  claim result == @can_hold(value)
+
   value / number.one < number.power_of_ten(@whole_digits) and value % number.step(@decimals) == 0
+}
+
+pub proof fn has_few_digits(field: Field, value: Number) {
+  claim if field.can_hold(value) {
+    decimal(value / number.one).size <= field.whole_digits
+      and number.decimals_needed(value) <= field.decimals
+  }
+
+  if field.fits(value) { number.digit_count(value / number.one, field.whole_digits) }
 }
 
 pub data Profile {
@@ -20,14 +37,26 @@ pub data Profile {
   record_equations: List<Equation>,
   sale_equations: List<Equation>,
   repairs: Repairs,
-}
+} where unit_price.decimals <= repairs.max_price_decimals
 
 // The price's field, with every extra digit that a repair may use.
 pub fn Profile.longest_price(self) -> Field {
   Field { ..@unit_price, decimals: @repairs.max_price_decimals }
 }
 
+pub spec fn Profile.can_hold(self, entry: Record) -> Bool {
+  price = Field { whole_digits: @unit_price.whole_digits, decimals: @repairs.max_price_decimals }
+  @quantity.can_hold(entry.quantity)
+    and price.can_hold(entry.unit_price)
+    and @amount.can_hold(entry.gross)
+    and @amount.can_hold(entry.discount)
+    and @amount.can_hold(entry.surcharge)
+    and @amount.can_hold(entry.total)
+}
+
 pub fn Profile.fits(self, entry: Record) -> Bool {
+  claim result == @can_hold(entry)
+
   @quantity.fits(entry.quantity)
     and @longest_price().fits(entry.unit_price)
     and @amount.fits(entry.gross)
@@ -42,7 +71,8 @@ pub fn Profile.broken_equation(self, entry: Record) -> read Equation? {
 }
 
 pub fn Profile.accepts(self, entry: Record) -> Bool {
-  claim result == (@fits(entry) and every each in @record_equations { each.holds(entry.inputs()) })
+  claim result
+    == (@can_hold(entry) and every each in @record_equations { each.holds(entry.inputs()) })
 
   @fits(entry) and @broken_equation(entry) is none
 }
