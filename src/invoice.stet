@@ -1,5 +1,5 @@
 // The finished invoice. Only `issue` can make one, so the rules that it claims hold for all output.
-import ./plan { Plan, Repair }
+import ./plan { Plan, Repair, is_permitted }
 import ./profile { Profile }
 import ./record { Record }
 import ./sale { Line, Sale }
@@ -19,23 +19,31 @@ pub type Invoice { pub readonly id: Text, pub readonly paid: Number, pub readonl
 pub fn issue(profile: Profile, sale: Sale, plans: [Plan]) -> Invoice? {
   require plans.size == sale.lines.size
 
-  claim if result is some(invoice) { is_faithful(invoice, sale) and fits_fields(invoice, profile) }
   claim if result is some(invoice) {
-    profile.amount.fits(invoice.paid)
-      and passes_sale_equations(profile, invoice.paid, invoice.rows)
-      and every row in invoice.rows { is_acceptable(profile, sale, row) }
+    is_faithful(invoice, sale)
+      and fits_fields(invoice, profile)
+      and has_permitted_repairs(invoice, sale, profile)
+  }
+
+  claim if result is some(invoice) {
+    passes_sale_equations(profile, invoice.paid, invoice.rows)
+      and every row in invoice.rows { profile.accepts(row.record) }
   }
 
   if sale.lines_total() != some(sale.paid) or not profile.amount.fits(sale.paid) { return none }
+  for at, line in sale.lines {
+    if not plans[at].is_acceptable(profile, line) { return none }
+  }
+
   rows = all_rows(profile, sale.lines, plans)
-  if not rows.all(row => is_acceptable(profile, sale, row)) { return none }
+  prove every row in rows { profile.accepts(row.record) } by {
+    spec at = row.line_number - 1
+    prove rows_of(rows, at + 1).has(row)
+    prove plans[at].records(sale.lines[at]).has(row.record)
+  }
+
   if not passes_sale_equations(profile, sale.paid, rows) { return none }
   Invoice { id: sale.id, paid: sale.paid, rows }
-}
-
-fn is_acceptable(profile: Profile, sale: Sale, row: Row) -> Bool {
-  profile.accepts(row.record)
-    and profile.repairs.permit(sale.lines[row.line_number - 1], row.record)
 }
 
 fn passes_sale_equations(profile: Profile, paid: Number, rows: [Row]) -> Bool {
@@ -51,12 +59,36 @@ pub spec fn is_faithful(invoice: Invoice, sale: Sale) -> Bool {
   invoice.id == sale.id
     and invoice.paid == sale.paid
     and invoice.rows.sum(row => row.record.total) == sale.paid
+    and (every row in invoice.rows { 1 <= row.line_number <= sale.lines.size })
+    and (every at, line in sale.lines { keeps_line(rows_of(invoice.rows, at + 1), line) })
     and (every item: Text {
       billed_quantity(invoice.rows, item) == sold_quantity(sale.lines, item)
     })
     and every category: Text {
       billed_value(invoice.rows, category) == sold_value(sale.lines, category)
     }
+}
+
+spec fn rows_of(rows: [Row], line_number: Int) -> [Row] {
+  rows.filter(row => row.line_number == line_number)
+}
+
+spec fn keeps_line(rows: [Row], line: Line) -> Bool {
+  rows.sum(row => row.record.quantity) == line.quantity
+    and rows.sum(row => row.record.total) == line.total
+    and every row in rows {
+      row.item == line.item and row.tax_category == line.tax_category
+    }
+}
+
+pub spec fn has_permitted_repairs(invoice: Invoice, sale: Sale, profile: Profile) -> Bool {
+  every at, line in sale.lines { repairs_line(profile, rows_of(invoice.rows, at + 1), line) }
+}
+
+spec fn repairs_line(profile: Profile, rows: [Row], line: Line) -> Bool {
+  every row in rows {
+    is_permitted(profile, line, row.repair, rows.map(each => each.record))
+  }
 }
 
 spec fn billed_quantity(rows: [Row], item: Text) -> Int {
@@ -82,14 +114,31 @@ fn all_rows(profile: Profile, lines: [Line], plans: [Plan]) -> List<Row> {
     billed_value(result, category) == sold_value(lines, category)
   }
 
+  claim every row in result { 1 <= row.line_number <= lines.size }
+  claim every at, line in lines {
+    rows_of(result, at + 1) == line_rows(profile, at + 1, line, plans[at])
+  }
+
   var rows = List<Row>()
-  for at, line in lines { rows.append(line_rows(profile, at + 1, line, plans[at])) }
+  for at, line in lines {
+    invariant every row in rows { 1 <= row.line_number <= at }
+    invariant every done in 0..at {
+      rows_of(rows, done + 1) == line_rows(profile, done + 1, lines[done], plans[done])
+    }
+
+    rows.append(line_rows(profile, at + 1, line, plans[at]))
+  }
 
   rows
 }
 
 fn line_rows(profile: Profile, line_number: Int, line: Line, plan: Plan) -> List<Row> {
-  claim result.sum(row => row.record.total) == line.total
+  claim keeps_line(result, line)
+  claim result.map(row => row.record) == plan.records(line)
+  claim every row in result {
+    row.line_number == line_number and row.repair == plan.repair(profile, line)
+  }
+
   claim every item: Text {
     billed_quantity(result, item) == if line.item == item { line.quantity } else { 0 }
   }

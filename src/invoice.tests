@@ -53,3 +53,19 @@ test "a sale equation is checked over all the records" {
   expect issue(profile_of(sale_rules: ["sum(1) <= 1"]), sale, as_listed(sale)) is none
   expect issue(profile_of(sale_rules: ["sum(1 / discount) >= 0"]), sale, as_listed(sale)) is none
 }
+
+test "a split's prices have to be adjacent" {
+  sale = sale_of(["4 x 3.33 = 13.32"])
+  profile = profile_of("total = gross", [
+    `"max_price_change": {"amount": 1}`,
+    `"split": true`,
+    `"max_price_decimals": 3`,
+  ])
+  :split(adjacent) = split_off("1") else panic("it's a split")
+  expect issue(profile, sale, [:split(adjacent)]) is not none
+  expect issue(profile, sale, [
+    :split(plan.Split { ..adjacent, low_price: number_of("3.3"), decimals: 1 }),
+  ]) is none
+  expect issue(profile, sale, [:split(plan.Split { ..adjacent, low_price: number_of("3.335") })])
+    is none
+}

@@ -3,6 +3,7 @@
 import ./number { Decimals, Number }
 import ./profile { Profile }
 import ./record { Record }
+import ./repairs { is_part_of }
 import ./sale { Line }
 
 pub type Plan = whole(unit_price: Number, gross: Number) | split(Split)
@@ -32,10 +33,57 @@ pub fn Plan.records(self, line: Line) -> List<Record> {
 }
 
 pub fn Plan.is_acceptable(self, profile: Profile, line: Line) -> Bool {
+  claim if result {
+    is_permitted(profile, line, @repair(profile, line), @records(line))
+  }
+
+  claim if result {
+    every entry in @records(line) { profile.accepts(entry) }
+  }
+
+  if self is :split(split) and not split.has_adjacent_prices(profile) { return false }
   @records(line).all(entry => profile.repairs.permit(line, entry) and profile.accepts(entry))
 }
 
+fn Split.has_adjacent_prices(self, profile: Profile) -> Bool {
+  profile.unit_price.decimals <= @decimals <= profile.repairs.max_price_decimals
+    and @low_price % number.step(@decimals) == 0
+}
+
 pub type Repair = unchanged | price | split | discount | surcharge
+
+// Whether these records are the repair that they're called, and the profile permits it.
+pub spec fn is_permitted(profile: Profile, line: Line, repair: Repair, records: [Record]) -> Bool {
+  (every entry in records { profile.repairs.keeps_limits(line, entry) }) and match records {
+    [only] => match repair {
+      :unchanged => only.gross == only.total and has_listed_price(profile, line, only)
+      :price => only.gross == only.total and not has_listed_price(profile, line, only)
+      :discount => only.discount > 0
+      :surcharge => only.surcharge > 0
+      :split => false
+    }
+    [low, high] => repair is :split
+      and profile.repairs.split
+      and is_part_of(low.quantity, line)
+      and is_part_of(high.quantity, line)
+      and low.gross == low.total
+      and high.gross == high.total
+      and are_adjacent(profile, low.unit_price, high.unit_price)
+    else => false
+  }
+}
+
+// A listed price that needs extra digits counts as repaired.
+spec fn has_listed_price(profile: Profile, line: Line, entry: Record) -> Bool {
+  entry.unit_price == line.unit_price and profile.unit_price.can_hold(entry.unit_price)
+}
+
+// Whether `high` is the next price after `low`, at some permitted count of decimals.
+spec fn are_adjacent(profile: Profile, low: Int, high: Int) -> Bool {
+  any decimals in profile.unit_price.decimals..=profile.repairs.max_price_decimals {
+    low % number.step(decimals) == 0 and high == low + number.step(decimals)
+  }
+}
 
 pub fn Plan.repair(self, profile: Profile, line: Line) -> Repair {
   match self {

@@ -17,17 +17,35 @@ type BasisPoints = Int where 0 <= it <= 10_000
 // A fixed amount plus a share of the number that's being repaired. The default permits nothing.
 pub data Limit { amount: Number = 0, share: BasisPoints = 0 }
 
+// Whether a change is no more than the amount plus the share, with nothing rounded.
+pub spec fn Limit.allows(self, change: Int, base: Int) -> Bool {
+  (change - @amount) * 10_000 <= base * @share
+}
+
 pub fn Limit.on(self, base: Number) -> i128 {
-  // A change is within the limit exactly when it's no more than the amount plus the share.
-  claim every change: i128 {
-    (change <= result) == ((change - @amount) * 10_000 <= base * @share)
-  }
+  claim every change: i128 { (change <= result) == @allows(change, base) }
 
   @amount + base * @share / 10_000
 }
 
+pub spec fn Repairs.keeps_limits(self, line: Line, entry: Record) -> Bool {
+  @max_price_change.allows(entry.unit_price - line.unit_price, line.unit_price)
+    and @max_price_change.allows(line.unit_price - entry.unit_price, line.unit_price)
+    and @max_discount.allows(entry.gross - entry.total, entry.total)
+    and @max_surcharge.allows(entry.total - entry.gross, entry.total)
+}
+
+// A part is never empty, and never cuts a unit of something that was sold in whole ones.
+pub spec fn is_part_of(quantity: Int, line: Line) -> Bool {
+  quantity > 0 and if line.quantity % number.one == 0 { quantity % number.one == 0 } else { true }
+}
+
 // Whether a record may stand for all or part of this line.
 pub fn Repairs.permit(self, line: Line, entry: Record) -> Bool {
+  claim result
+    == (@keeps_limits(line, entry)
+      and (entry.quantity == line.quantity or (@split and is_part_of(entry.quantity, line))))
+
   // What a profile doesn't mention never happens.
   claim if result and @max_price_change == (Limit {}) { entry.unit_price == line.unit_price }
   claim if result and not @split { entry.quantity == line.quantity }
