@@ -1,10 +1,17 @@
 // Exact arithmetic for equations. Nothing here overflows, and nothing rounds unless it's asked to.
 import big { Integer }
 import ./number { Decimals, Number }
+import ./ratio { Ratio }
 
 // Fractions aren't reduced, so compare them with `compare` and not with `==`.
 pub type Fraction { numerator: Integer, denominator: Integer }
   claim @denominator.value() > 0
+
+pub spec fn Fraction.exact(self) -> Ratio { ratio.of(@top(), @bottom()) }
+
+pub spec fn exact_of(value: Fraction?) -> Ratio? {
+  if value is some(fraction) { fraction.exact() } else { none }
+}
 
 // Whether the fraction is `numerator / denominator`.
 spec fn Fraction.equals(self, numerator: Int, denominator: Int) -> Bool {
@@ -16,16 +23,26 @@ spec fn Fraction.bottom(self) -> Int { @denominator.value() }
 
 pub fn Fraction.of(value: Number) -> Fraction {
   claim result.equals(value, number.one)
+  claim result.exact() == ratio.of(value, number.one)
 
   Fraction { numerator: Integer.from_i128(value), denominator: Integer.from_i128(number.one) }
 }
 
 pub fn Fraction.plus(self, other: Fraction) -> Fraction {
   claim result.equals(@top() * other.bottom() + other.top() * @bottom(), @bottom() * other.bottom())
+  claim result.exact() == @exact().plus(other.exact()) by {
+    ratio.sum_of(@top(), @bottom(), other.top(), other.bottom())
+    ratio.same_value(
+      result.top(),
+      result.bottom(),
+      @top() * other.bottom() + other.top() * @bottom(),
+      @bottom() * other.bottom(),
+    )
+  }
 
   // Without this, a long sum's denominator would grow with every term.
-  if @denominator.div_rem_floor(other.denominator) is some(ratio) and ratio.remainder.is_zero() {
-    numerator = @numerator.add(other.numerator.mul(ratio.quotient))
+  if @denominator.div_rem_floor(other.denominator) is some(scale) and scale.remainder.is_zero() {
+    numerator = @numerator.add(other.numerator.mul(scale.quotient))
     return Fraction { numerator, denominator: copy @denominator }
   }
 
@@ -37,24 +54,30 @@ pub fn Fraction.plus(self, other: Fraction) -> Fraction {
 
 pub fn Fraction.minus(self, other: Fraction) -> Fraction {
   claim result.equals(@top() * other.bottom() - other.top() * @bottom(), @bottom() * other.bottom())
+  claim result.exact() == @exact().minus(other.exact())
 
   @plus(other.negated())
 }
 
 pub fn Fraction.negated(self) -> Fraction {
   claim result.top() == -@top() and result.bottom() == @bottom()
+  claim result.exact() == @exact().negated() by { ratio.sign_of(@top(), @bottom()) }
 
   Fraction { numerator: @numerator.neg(), denominator: @denominator }
 }
 
 pub fn Fraction.abs(self) -> Fraction {
   claim result.equals(max(@top(), -@top()), @bottom())
+  claim result.exact() == @exact().abs() by { ratio.sign_of(@top(), @bottom()) }
 
   Fraction { numerator: @numerator.abs(), denominator: @denominator }
 }
 
 pub fn Fraction.times(self, other: Fraction) -> Fraction {
   claim result.equals(@top() * other.top(), @bottom() * other.bottom())
+  claim result.exact() == @exact().times(other.exact()) by {
+    ratio.product_of(@top(), @bottom(), other.top(), other.bottom())
+  }
 
   Fraction {
     numerator: @numerator.mul(other.numerator),
@@ -66,6 +89,20 @@ pub fn Fraction.divided_by(self, other: Fraction) -> Fraction? {
   claim (result is none) == (other.top() == 0)
   claim if result is some(quotient) {
     quotient.equals(@top() * other.bottom(), @bottom() * other.top())
+  }
+
+  claim exact_of(result) == @exact().divided_by(other.exact()) by {
+    ratio.sign_of(other.top(), other.bottom())
+    if result is some(quotient) {
+      ratio.quotient_of(
+        @top(),
+        @bottom(),
+        other.top(),
+        other.bottom(),
+        quotient.top(),
+        quotient.bottom(),
+      )
+    }
   }
 
   if other.numerator.is_zero() { return none }
@@ -88,6 +125,12 @@ pub fn Fraction.to_number(self) -> Number? {
 // Returns -1, 0 or 1, as this is less than, equal to or greater than `other`.
 pub fn Fraction.compare(self, other: Fraction) -> Int {
   claim result == (@top() * other.bottom() - other.top() * @bottom()).sign()
+  claim (result < 0) == @exact().is_below(other.exact())
+      and (result > 0) == other.exact().is_below(@exact())
+      and (result == 0) == (@exact() == other.exact()) by {
+    ratio.order_of(@top(), @bottom(), other.top(), other.bottom())
+    ratio.order_of(other.top(), other.bottom(), @top(), @bottom())
+  }
 
   @numerator.mul(other.denominator).compare(other.numerator.mul(@denominator))
 }
@@ -95,6 +138,10 @@ pub fn Fraction.compare(self, other: Fraction) -> Int {
 pub fn Fraction.rounded(self, decimals: Decimals, rounding: Round) -> Fraction {
   claim result.bottom() == number.power_of_ten(decimals)
   claim big.is_rounded_quotient(result.top(), @top() * result.bottom(), @bottom(), rounding)
+  claim result.exact() == @exact().rounded(10.power(decimals), rounding) by {
+    prove result.bottom() == 10.power(decimals) by { cases decimals }
+    ratio.rounding_of(@top(), @bottom(), result.bottom(), rounding, result.top())
+  }
 
   scale = number.power_of_ten(decimals)
   numerator = @numerator.mul_int(scale).div_rounded(@denominator, rounding)
