@@ -1,7 +1,10 @@
 // The profile's validation equations, such as `gross = round(quantity * unit_price, 2)`.
+part meaning
+
 import scan
-import ./fraction { Fraction }
+import ./fraction { Fraction, exact_list, exact_of, exact_rows }
 import ./number { Decimals }
+import ./ratio { Ratio }
 
 pub type Equation {
   pub readonly source: Text,
@@ -46,6 +49,8 @@ table RoundingFunction | rounding: Round {
 // `inputs` has a value for each of the names that the equation was parsed with, and then its
 // `sums`. An equation that divides by zero doesn't hold.
 pub fn Equation.holds(self, inputs: [Fraction]) -> Bool {
+  claim result == @is_true(exact_list(inputs))
+
   left = @left.value(inputs) else return false
   right = @right.value(inputs) else return false
   @comparison.accepts(left.compare(right))
@@ -59,14 +64,28 @@ pub fn Equation.gap(self, inputs: [Fraction]) -> Fraction? {
 // The value of each `sum(…)`. A row has a value for each of the summed names. Returns none if a
 // term divides by zero.
 pub fn Equation.sums(self, rows: [List<Fraction>]) -> List<Fraction>? {
+  claim (result is not none) == @has_sums(exact_rows(rows))
+  claim if result is some(sums) { exact_list(sums) == @exact_sums(exact_rows(rows)) }
+
   var sums = List<Fraction>()
-  for term in @terms {
-    var sum = Fraction.of(0)
-    for row in rows { sum = sum.plus(try term.value(row)) }
-    sums.push(sum)
+  for term in @terms { sums.push(try term.sum(rows)) }
+  sums
+}
+
+fn Expression.sum(self, rows: [List<Fraction>]) -> Fraction? {
+  claim (result is not none) == every row in exact_rows(rows) { @meaning(row) is not none }
+  claim if result is some(sum) { sum.exact() == @total(exact_rows(rows)) }
+
+  var sum = Fraction.of(0)
+  proof ratio.same_value(0, number.one, 0, 1)
+  for at, row in rows {
+    invariant every done in 0..at { @meaning(exact_rows(rows)[done]) is not none }
+    invariant sum.exact() == @total(exact_rows(rows)[..at])
+
+    sum = sum.plus(try @value(row))
   }
 
-  sums
+  sum
 }
 
 fn Comparison.accepts(self, order: Int) -> Bool {
@@ -80,6 +99,8 @@ fn Comparison.accepts(self, order: Int) -> Bool {
 }
 
 fn Expression.value(self, inputs: [Fraction]) -> Fraction? {
+  claim exact_of(result) == @meaning(exact_list(inputs))
+
   match self {
     :constant(value) => value
     :input(at) => inputs[at]
@@ -88,7 +109,10 @@ fn Expression.value(self, inputs: [Fraction]) -> Fraction? {
     :rounded(inner, decimals, rounding) => (try inner.value(inputs)).rounded(decimals, rounding)
     :chain(first, rest) => {
       var value = try first.value(inputs)
-      for (operator, operand) in rest {
+      for at, (operator, operand) in rest {
+        invariant chain_meaning(value.exact(), rest, at, exact_list(inputs))
+          == @meaning(exact_list(inputs))
+
         value = try operator.apply(value, try operand.value(inputs))
       }
 

@@ -11,11 +11,7 @@ import ./search
 pub data Unfixable { reason: Text }
 
 pub fn fit(profile: Profile, sale: Sale) -> Invoice fails Unfixable {
-  claim if succeeds {
-    invoice.is_faithful(result, sale)
-      and invoice.fits_fields(result, profile)
-      and invoice.has_permitted_repairs(result, sale, profile)
-  }
+  claim if succeeds { invoice.is_right(result, sale, profile) }
 
   check_field("the amount paid", sale.paid, profile.amount)
   check_lines_add_up(profile, sale)

@@ -13,6 +13,10 @@ pub spec fn exact_of(value: Fraction?) -> Ratio? {
   if value is some(fraction) { fraction.exact() } else { none }
 }
 
+pub spec fn exact_list(values: [Fraction]) -> [Ratio] { values.map(value => value.exact()) }
+
+pub spec fn exact_rows(rows: [List<Fraction>]) -> [List<Ratio>] { rows.map(row => exact_list(row)) }
+
 // Whether the fraction is `numerator / denominator`.
 spec fn Fraction.equals(self, numerator: Int, denominator: Int) -> Bool {
   @top() * denominator == numerator * @bottom()

@@ -19,16 +19,7 @@ pub type Invoice { pub readonly id: Text, pub readonly paid: Number, pub readonl
 pub fn issue(profile: Profile, sale: Sale, plans: [Plan]) -> Invoice? {
   require plans.size == sale.lines.size
 
-  claim if result is some(invoice) {
-    is_faithful(invoice, sale)
-      and fits_fields(invoice, profile)
-      and has_permitted_repairs(invoice, sale, profile)
-  }
-
-  claim if result is some(invoice) {
-    passes_sale_equations(profile, invoice.paid, invoice.rows)
-      and every row in invoice.rows { profile.accepts(row.record) }
-  }
+  claim if result is some(invoice) { is_right(invoice, sale, profile) }
 
   if sale.lines_total() != some(sale.paid) or not profile.amount.fits(sale.paid) { return none }
   for at, line in sale.lines {
@@ -36,18 +27,30 @@ pub fn issue(profile: Profile, sale: Sale, plans: [Plan]) -> Invoice? {
   }
 
   rows = all_rows(profile, sale.lines, plans)
-  prove every row in rows { profile.accepts(row.record) } by {
+  prove every row in rows { profile.is_valid(row.record) } by {
     spec at = row.line_number - 1
     prove rows_of(rows, at + 1).has(row)
     prove plans[at].records(sale.lines[at]).has(row.record)
   }
 
-  if not passes_sale_equations(profile, sale.paid, rows) { return none }
+  if profile.broken_sale_equation(sale.paid, rows.map(row => row.record)) is not none {
+    return none
+  }
+
   Invoice { id: sale.id, paid: sale.paid, rows }
 }
 
-fn passes_sale_equations(profile: Profile, paid: Number, rows: [Row]) -> Bool {
-  profile.broken_sale_equation(paid, rows.map(row => row.record)) is none
+// Rules 1 to 5 of NOTES.md.
+pub spec fn is_right(invoice: Invoice, sale: Sale, profile: Profile) -> Bool {
+  is_faithful(invoice, sale)
+    and fits_fields(invoice, profile)
+    and passes_equations(invoice, profile)
+    and has_permitted_repairs(invoice, sale, profile)
+}
+
+spec fn passes_equations(invoice: Invoice, profile: Profile) -> Bool {
+  (every row in invoice.rows { profile.is_valid(row.record) })
+    and profile.is_balanced(invoice.paid, invoice.rows.map(row => row.record))
 }
 
 pub spec fn fits_fields(invoice: Invoice, profile: Profile) -> Bool {
@@ -55,7 +58,7 @@ pub spec fn fits_fields(invoice: Invoice, profile: Profile) -> Bool {
     and every row in invoice.rows { profile.can_hold(row.record) }
 }
 
-pub spec fn is_faithful(invoice: Invoice, sale: Sale) -> Bool {
+spec fn is_faithful(invoice: Invoice, sale: Sale) -> Bool {
   invoice.id == sale.id
     and invoice.paid == sale.paid
     and invoice.rows.sum(row => row.record.total) == sale.paid
@@ -81,7 +84,7 @@ spec fn keeps_line(rows: [Row], line: Line) -> Bool {
     }
 }
 
-pub spec fn has_permitted_repairs(invoice: Invoice, sale: Sale, profile: Profile) -> Bool {
+spec fn has_permitted_repairs(invoice: Invoice, sale: Sale, profile: Profile) -> Bool {
   every at, line in sale.lines { repairs_line(profile, rows_of(invoice.rows, at + 1), line) }
 }
 

@@ -38,7 +38,7 @@ pub fn Plan.is_acceptable(self, profile: Profile, line: Line) -> Bool {
   }
 
   claim if result {
-    every entry in @records(line) { profile.accepts(entry) }
+    every entry in @records(line) { profile.is_valid(entry) }
   }
 
   if self is :split(split) and not split.has_adjacent_prices(profile) { return false }

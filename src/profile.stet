@@ -4,6 +4,7 @@ import scan
 import ./equation { Equation }
 import ./fraction { Fraction }
 import ./number { Decimals, Number, WholeDigits }
+import ./ratio
 import ./record { Record }
 import ./repairs { Repairs }
 
@@ -70,16 +71,28 @@ pub fn Profile.broken_equation(self, entry: Record) -> read Equation? {
   @record_equations.first_where(each => not each.holds(inputs))
 }
 
+pub spec fn Profile.is_valid(self, entry: Record) -> Bool {
+  @can_hold(entry) and every each in @record_equations { each.is_true(entry.values()) }
+}
+
 pub fn Profile.accepts(self, entry: Record) -> Bool {
-  claim result
-    == (@can_hold(entry) and every each in @record_equations { each.holds(entry.inputs()) })
+  claim result == @is_valid(entry)
 
   @fits(entry) and @broken_equation(entry) is none
 }
 
+pub spec fn Profile.is_balanced(self, paid: Number, records: [Record]) -> Bool {
+  every each in @sale_equations {
+    each.is_true_over([ratio.of(paid, number.one)], records.map(entry => entry.values()))
+  }
+}
+
 pub fn Profile.broken_sale_equation(self, paid: Number, records: [Record]) -> read Equation? {
+  claim (result is none) == @is_balanced(paid, records)
+
   if @sale_equations.is_empty() { return none }
   rows = records.map(entry => entry.inputs())
+  prove fraction.exact_rows(rows) == records.map(entry => entry.values())
   @sale_equations.first_where(each => {
     sums = each.sums(rows) else return true
     not each.holds([Fraction.of(paid)] + sums)

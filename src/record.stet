@@ -1,6 +1,7 @@
 // The numbers in one record of an invoice.
 import ./fraction { Fraction }
 import ./number { Number }
+import ./ratio { Ratio }
 
 pub type Record {
   pub readonly quantity: Number,
@@ -29,6 +30,25 @@ pub const input_names: [Str; 6] = [
   "quantity", "unit_price", "gross", "discount", "surcharge", "total",
 ]
 
+// What each of those names stands for.
+pub spec fn Record.values(self) -> [Ratio] {
+  input_names.map(name => ratio.of(@named(name), number.one))
+}
+
+spec fn Record.named(self, name: Str) -> Int {
+  match name {
+    "quantity" => @quantity
+    "unit_price" => @unit_price
+    "gross" => @gross
+    "discount" => @discount
+    "surcharge" => @surcharge
+    "total" => @total
+    else => 0
+  }
+}
+
 pub fn Record.inputs(self) -> List<Fraction> {
+  claim fraction.exact_list(result) == @values()
+
   [@quantity, @unit_price, @gross, @discount, @surcharge, @total].map(value => Fraction.of(value))
 }
