@@ -2,7 +2,7 @@
 import ./balance
 import ./invoice { Invoice }
 import ./number { Number }
-import ./plan { Plan }
+import ./plan { Plan, written_up_to }
 import ./profile { Field, Profile }
 import ./record { Record }
 import ./sale { Line, Sale }
@@ -12,6 +12,11 @@ pub data Unfixable { reason: Text }
 
 pub fn fit(profile: Profile, sale: Sale) -> Invoice fails Unfixable {
   claim if succeeds { invoice.is_right(result, sale, profile) }
+
+  // The final check never refuses what the search chose.
+  claim if balance.plans never called {
+    every invoice.issue(_, _, _) returned issued { issued is not none }
+  }
 
   check_field("the amount paid", sale.paid, profile.amount)
   check_lines_add_up(profile, sale)
@@ -35,6 +40,8 @@ pub fn fit(profile: Profile, sale: Sale) -> Invoice fails Unfixable {
 }
 
 fn all_records(sale: Sale, plans: [Plan]) -> List<Record> {
+  claim result == written_up_to(sale.lines.size, sale.lines, plans)
+
   var records = List<Record>()
   for at, line in sale.lines { records.append(plans[at].records(line)) }
   records

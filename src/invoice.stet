@@ -1,5 +1,5 @@
 // The finished invoice. Only `issue` can make one, so the rules that it claims hold for all output.
-import ./plan { Plan, Repair, is_permitted }
+import ./plan { Plan, Repair, is_permitted, work_together, written_up_to }
 import ./profile { Profile }
 import ./record { Record }
 import ./sale { Line, Sale }
@@ -20,6 +20,10 @@ pub fn issue(profile: Profile, sale: Sale, plans: [Plan]) -> Invoice? {
   require plans.size == sale.lines.size
 
   claim if result is some(invoice) { is_right(invoice, sale, profile) }
+  claim (result is not none)
+    == (sale.lines.sum(line => line.total) == sale.paid
+      and profile.amount.can_hold(sale.paid)
+      and work_together(plans, profile, sale))
 
   if sale.lines_total() != some(sale.paid) or not profile.amount.fits(sale.paid) { return none }
   for at, line in sale.lines {
@@ -30,7 +34,7 @@ pub fn issue(profile: Profile, sale: Sale, plans: [Plan]) -> Invoice? {
   prove every row in rows { profile.is_valid(row.record) } by {
     spec at = row.line_number - 1
     prove rows_of(rows, at + 1).has(row)
-    prove plans[at].records(sale.lines[at]).has(row.record)
+    prove plans[at].written(sale.lines[at]).has(row.record)
   }
 
   if profile.broken_sale_equation(sale.paid, rows.map(row => row.record)) is not none {
@@ -117,6 +121,7 @@ fn all_rows(profile: Profile, lines: [Line], plans: [Plan]) -> List<Row> {
     billed_value(result, category) == sold_value(lines, category)
   }
 
+  claim result.map(row => row.record) == written_up_to(lines.size, lines, plans)
   claim every row in result { 1 <= row.line_number <= lines.size }
   claim every at, line in lines {
     rows_of(result, at + 1) == line_rows(profile, at + 1, line, plans[at])
@@ -124,6 +129,7 @@ fn all_rows(profile: Profile, lines: [Line], plans: [Plan]) -> List<Row> {
 
   var rows = List<Row>()
   for at, line in lines {
+    invariant rows.map(row => row.record) == written_up_to(at, lines, plans)
     invariant every row in rows { 1 <= row.line_number <= at }
     invariant every done in 0..at {
       rows_of(rows, done + 1) == line_rows(profile, done + 1, lines[done], plans[done])
@@ -137,7 +143,7 @@ fn all_rows(profile: Profile, lines: [Line], plans: [Plan]) -> List<Row> {
 
 fn line_rows(profile: Profile, line_number: Int, line: Line, plan: Plan) -> List<Row> {
   claim keeps_line(result, line)
-  claim result.map(row => row.record) == plan.records(line)
+  claim result.map(row => row.record) == plan.written(line)
   claim every row in result {
     row.line_number == line_number and row.repair == plan.repair(profile, line)
   }

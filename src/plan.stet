@@ -4,7 +4,7 @@ import ./number { Decimals, Number }
 import ./profile { Profile }
 import ./record { Record }
 import ./repairs { is_part_of }
-import ./sale { Line }
+import ./sale { Line, Sale }
 
 pub type Plan = whole(unit_price: Number, gross: Number) | split(Split)
 
@@ -18,6 +18,7 @@ pub fn Plan.as_listed(line: Line) -> Plan { :whole(line.unit_price, line.total) 
 pub fn Plan.records(self, line: Line) -> List<Record> {
   claim result.sum(each => each.quantity) == line.quantity
   claim result.sum(each => each.total) == line.total
+  claim result == @written(line)
 
   match self {
     :whole(unit_price, gross) => [Record.new(line.quantity, unit_price, gross, line.total)]
@@ -32,14 +33,42 @@ pub fn Plan.records(self, line: Line) -> List<Record> {
   }
 }
 
-pub fn Plan.is_acceptable(self, profile: Profile, line: Line) -> Bool {
-  claim if result {
-    is_permitted(profile, line, @repair(profile, line), @records(line))
+// The same, for claims, which need a value even for a split that takes more than the line has.
+pub spec fn Plan.written(self, line: Line) -> [Record] {
+  match self {
+    :whole(unit_price, gross) => [Record.new(line.quantity, unit_price, gross, line.total)]
+    :split(split) => {
+      low_quantity = Number.of(line.quantity - split.high_quantity) else return []
+      low_total = Number.of(line.total - split.high_total) else return []
+      high_price = Number.of(split.low_price + number.step(split.decimals)) else return []
+      [
+        Record.new(low_quantity, split.low_price, low_total, low_total),
+        Record.new(split.high_quantity, high_price, split.high_total, split.high_total),
+      ]
+    }
   }
+}
 
-  claim if result {
-    every entry in @records(line) { profile.is_valid(entry) }
-  }
+// The records of a sale's first `count` lines.
+pub spec fn written_up_to(count: Int, lines: [Line], plans: [Plan]) -> [Record] {
+  if count <= 0 or count > lines.size or count > plans.size { return [] }
+  written_up_to(count - 1, lines, plans) + plans[count - 1].written(lines[count - 1])
+}
+
+pub spec fn Plan.works(self, profile: Profile, line: Line) -> Bool {
+  is_permitted(profile, line, @repair(profile, line), @written(line))
+    and every entry in @written(line) { profile.is_valid(entry) }
+}
+
+// Whether each line's plan works, and their records pass the sale equations too.
+pub spec fn work_together(plans: [Plan], profile: Profile, sale: Sale) -> Bool {
+  plans.size == sale.lines.size
+    and (every at, line in sale.lines { plans[at].works(profile, line) })
+    and profile.is_balanced(sale.paid, written_up_to(plans.size, sale.lines, plans))
+}
+
+pub fn Plan.is_acceptable(self, profile: Profile, line: Line) -> Bool {
+  claim result == @works(profile, line)
 
   if self is :split(split) and not split.has_adjacent_prices(profile) { return false }
   @records(line).all(entry => profile.repairs.permit(line, entry) and profile.accepts(entry))

@@ -17,6 +17,9 @@ pub data Sale { id: Text, paid: Number, lines: List<Line> }
 // Returns none if the sum is too large for a Number.
 pub fn Sale.lines_total(self) -> Number? {
   claim if result is some(total) { total == @lines.sum(line => line.total) }
+  claim every total: Number {
+    if total == @lines.sum(line => line.total) { result is not none }
+  }
 
   var total: Number = 0
   for line in @lines { total = try Number.of(total + line.total) }

@@ -41,6 +41,8 @@ fn attempts(profile: Profile) -> List<Attempt> {
 }
 
 pub fn gentlest_plan(profile: Profile, line: Line) -> Plan? {
+  claim if result is some(plan) { plan.works(profile, line) }
+
   search = Search { profile, line }
   for attempt in attempts(profile) {
     if search.run(attempt) is some(plan) { return plan }
@@ -52,6 +54,8 @@ pub fn gentlest_plan(profile: Profile, line: Line) -> Plan? {
 // Every plan that an attempt found, with the least intrusive first. That isn't the order of the
 // attempts, since a late one may find a price that needs no adjustment after all.
 pub fn all_plans(profile: Profile, line: Line) -> List<Plan> {
+  claim every plan in result { plan.works(profile, line) }
+
   search = Search { profile, line }
   var plans = List<Plan>()
   for attempt in attempts(profile) {
@@ -64,6 +68,8 @@ pub fn all_plans(profile: Profile, line: Line) -> List<Plan> {
 type Search { profile: read Profile, line: read Line }
 
 fn Search.run(self, attempt: Attempt) -> Plan? {
+  claim if result is some(plan) { plan.works(@profile, @line) }
+
   match attempt {
     :as_listed => @if_acceptable(Plan.as_listed(@line))
     :new_price(decimals) => @price_near(Fraction.of(@line.unit_price), decimals)
@@ -97,6 +103,8 @@ fn Search.price_for(self, amount: Fraction) -> Fraction {
 fn Search.exact_price(self) -> Fraction { @price_for(Fraction.of(@line.total)) }
 
 fn Search.price_near(self, wanted: Fraction, decimals: Decimals) -> Plan? {
+  claim if result is some(plan) { plan.works(@profile, @line) }
+
   prices = try @prices(decimals)
   price =
     try prices.nearest_accepted(wanted, @exact_price(), each => @accepts(:whole(each, @line.total)))
@@ -105,6 +113,8 @@ fn Search.price_near(self, wanted: Fraction, decimals: Decimals) -> Plan? {
 
 // Tries whole units first, and then ever finer parts of the quantity.
 fn Search.split(self, price_decimals: Decimals) -> Plan? {
+  claim if result is some(plan) { plan.works(@profile, @line) }
+
   prices = try @prices(price_decimals)
   if prices.first == prices.last { return none }
   if not @is_in_reach(prices) { return none }
@@ -151,6 +161,8 @@ const split_reach = 30
 
 // Tries the splits whose exact products add up to about `target`.
 fn Search.split_for(self, target: Fraction, prices: Grid, parts: Grid) -> Plan? {
+  claim if result is some(plan) { plan.works(@profile, @line) }
+
   step = prices.step()
   low_price: Number = min(prices.snap(@price_for(target), :floor), prices.last - step)
   shortfall = target.minus(Fraction.of(@line.quantity).times(Fraction.of(low_price)))
@@ -170,6 +182,8 @@ fn Search.split_for(self, target: Fraction, prices: Grid, parts: Grid) -> Plan? 
 
 // The accepted gross at this price that leaves the smallest discount or surcharge.
 fn Search.adjusted_gross(self, price: Number) -> Number? {
+  claim if result is some(gross) { Plan.whole(price, gross).works(@profile, @line) }
+
   total = @line.total
   lowest = total - @profile.repairs.max_surcharge.on(total)
   highest = total + @profile.repairs.max_discount.on(total)
@@ -181,6 +195,8 @@ fn Search.adjusted_gross(self, price: Number) -> Number? {
 // The prices on either side of the exact one leave the smallest discount and the smallest
 // surcharge, and the smaller of those comes first. Often only one of them is permitted.
 fn Search.adjustments(self, decimals: Decimals) -> List<Plan> {
+  claim every plan in result { plan.works(@profile, @line) }
+
   prices = @prices(decimals) else return []
   options = prices.neighbors(@exact_price())
     .filter_map(price => @adjusted_gross(price).map(gross => (price, gross)))
