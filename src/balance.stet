@@ -3,10 +3,14 @@
 // There can be too many combinations to try, so it changes one line at a time for as long as that
 // gets nearer to passing, and then takes back every change that turns out not to be needed. Where
 // the combinations that could still do better are few, it then tries them all.
-import ./fraction { Fraction }
-import ./number { Number }
-import ./plan { Intrusion, Plan }
+part proofs/balance
+
+import ./equation
+import ./fraction { Fraction, exact_list }
+import ./number
+import ./plan { Intrusion, Plan, work_together, written_up_to }
 import ./profile { Profile }
+import ./ratio { Ratio }
 import ./record { Record }
 import ./sale { Line, Sale }
 import ./search
@@ -30,22 +34,22 @@ fn Miss.compare(self, other: Miss) -> Int {
 
 type Balance {
   profile: read Profile,
-  paid: Number,
+  sale: read Sale,
   choices: List<List<Choice>>,  // for each line, with the gentlest first
   chosen: List<Size>,
   sums: Sums,
 }
+  claim are_choices_for(@choices, @profile, @sale.lines)
+  claim @chosen.size == @choices.size
+    and every line, choice in @chosen { choice < @choices[line].size }
+  // The running sums never drift from those of the chosen records.
+  claim are_sums_of(@sums, @profile, chosen_records(@sale.lines, @choices, @chosen))
 
 // Returns a plan for each line, such that the sale passes its equations.
 pub fn plans(profile: Profile, sale: Sale) -> List<Plan>? {
-  choices = sale.lines.map(line => choices_for(profile, line))
-  var sums = sums_of(profile, []) else panic("with no records, nothing is divided")
-  for each in choices {
-    sums = combined(sums, (try each.first()).sums, (a, b) => a.plus(b))
-  }
+  claim if result is some(chosen) { work_together(chosen, profile, sale) }
 
-  chosen: List<Size> = List.filled(choices.size, 0)
-  var balance = Balance { profile, paid: sale.paid, choices, chosen, sums }
+  var balance = try Balance.gentlest(profile, sale)
   if not balance.settle() {
     // Roundings that nearly cancel make every single change look worse, so start again without
     // them.
@@ -53,11 +57,48 @@ pub fn plans(profile: Profile, sale: Sale) -> List<Plan>? {
     if not balance.settle() and not balance.try_everything() { return none }
   }
 
-  while balance.take_back() or balance.take_back_together() {}
-  List.filled_by(sale.lines.size, line => balance.current(line).plan)
+  while balance.take_back() or balance.take_back_together() {
+    invariant balance.is_balanced()
+  }
+
+  chosen = List.filled_by(sale.lines.size, line => balance.current(line).plan)
+  prove chosen == chosen_plans(balance.choices, balance.chosen)
+  chosen
+}
+
+// Starts each line at its gentlest choice. Returns none if a line has no choice at all.
+fn Balance.gentlest(profile: Profile, sale: Sale) -> Balance? {
+  claim if result is some(balance) {
+    identical(balance.profile, profile) and identical(balance.sale, sale)
+  }
+
+  choices = sale.lines.map(line => choices_for(profile, line))
+  chosen: List<Size> = List.filled(choices.size, 0)
+  spec firsts = chosen_plans(choices, chosen)
+  var sums = sums_of(profile, []) else panic("with no records, nothing is divided")
+  for line, each in choices {
+    invariant every done in 0..line { choices[done].size > 0 }
+    invariant are_sums_of(sums, profile, written_up_to(line, sale.lines, firsts))
+
+    first = try each.first()
+    spec before = sums
+    sums = added(sums, first.sums)
+    proof sums_are_joined(
+      profile,
+      before,
+      first.sums,
+      sums,
+      written_up_to(line, sale.lines, firsts),
+      first.plan.written(sale.lines[line]),
+    )
+  }
+
+  Balance { profile, sale, choices, chosen, sums }
 }
 
 fn choices_for(profile: Profile, line: Line) -> List<Choice> {
+  claim every choice in result { choice.is_for(profile, line) }
+
   var choices = List<Choice>()
   for plan in search.all_plans(profile, line) {
     records = plan.records(line)
@@ -71,10 +112,25 @@ fn choices_for(profile: Profile, line: Line) -> List<Choice> {
 }
 
 fn sums_of(profile: Profile, records: [Record]) -> Sums? {
+  claim if result is some(sums) { are_sums_of(sums, profile, records) }
+
   rows = records.map(entry => entry.inputs())
+  prove fraction.exact_rows(rows) == values_of(records)
   var sums = Sums()
-  for equation in profile.sale_equations { sums.push(try equation.sums(rows)) }
+  for each in profile.sale_equations { sums.push(try each.sums(rows)) }
   sums
+}
+
+fn added(a: Sums, b: Sums) -> Sums {
+  claim is_total(result, a, b)
+
+  combined(a, b, (x, y) => x.plus(y))
+}
+
+fn subtracted(a: Sums, b: Sums) -> Sums {
+  claim is_difference(result, a, b)
+
+  combined(a, b, (x, y) => x.minus(y))
 }
 
 fn combined(a: Sums, b: Sums, combine: fn(Fraction, Fraction) -> Fraction) -> Sums {
@@ -84,29 +140,56 @@ fn combined(a: Sums, b: Sums, combine: fn(Fraction, Fraction) -> Fraction) -> Su
 fn Balance.current(self, line: Size) -> read Choice { @choices[line][@chosen[line]] }
 
 fn Balance.sums_with(self, line: Size, choice: Size) -> Sums {
-  others = combined(@sums, @current(line).sums, (a, b) => a.minus(b))
-  combined(others, @choices[line][choice].sums, (a, b) => a.plus(b))
+  require line < @chosen.size, choice < @choices[line].size
+  claim are_sums_of(
+    result,
+    @profile,
+    chosen_records(@sale.lines, @choices, @chosen.with_item_at(line, choice)),
+  )
+
+  others = subtracted(@sums, @current(line).sums)
+  sums = added(others, @choices[line][choice].sums)
+  proof choice_is_replaced(self, line, choice, others, sums)
+  sums
 }
 
 fn Balance.choose(edit self, line: Size, choice: Size) {
+  claim @chosen == (old @chosen).with_item_at(line, choice)
+
   if choice == @chosen[line] { return }
   @sums = @sums_with(line, choice)
   @chosen[line] = choice
 }
 
 fn Balance.miss(self, sums: Sums) -> Miss {
+  claim (result.broken == 0) == @is_true_of(sums)
+
   var miss = Miss { broken: 0, gap: Fraction.of(0) }
-  for at, equation in @profile.sale_equations {
-    inputs = [Fraction.of(@paid)] + sums[at]
-    if equation.holds(inputs) { continue }
+  for at, each in @profile.sale_equations {
+    inputs = [Fraction.of(@sale.paid)] + sums[at]
+    prove exact_list(inputs) == [ratio.of(@sale.paid, number.one)] + exact_list(sums[at])
+    if each.holds(inputs) { continue }
     miss.broken += 1
-    if equation.gap(inputs) is some(gap) { miss.gap = miss.gap.plus(gap) }
+    if each.gap(inputs) is some(gap) { miss.gap = miss.gap.plus(gap) }
   }
 
   miss
 }
 
-fn Balance.passes(self, sums: Sums) -> Bool { @miss(sums).broken == 0 }
+fn Balance.passes(self) -> Bool {
+  claim result == @is_balanced()
+
+  @miss(@sums).broken == 0
+}
+
+fn Balance.passes_with(self, line: Size, choice: Size) -> Bool {
+  claim result == @profile.is_balanced(
+    @sale.paid,
+    chosen_records(@sale.lines, @choices, @chosen.with_item_at(line, choice)),
+  )
+
+  @miss(@sums_with(line, choice)).broken == 0
+}
 
 fn Balance.choose_most_exact(edit self) {
   for line in 0..@chosen.size {
@@ -122,7 +205,9 @@ fn Balance.is_more_exact(self, line: Size, choice: Size) -> Bool {
 
 // Returns false if it gets stuck before the sale passes.
 fn Balance.settle(edit self) -> Bool {
-  while not @passes(@sums) {
+  claim if result { @is_balanced() }
+
+  while not @passes() {
     if not @move_nearer() { return false }
   }
 
@@ -160,10 +245,12 @@ fn Balance.move_nearer(edit self) -> Bool {
 // Gives each line its gentlest choice with which the sale still passes. Returns false if none
 // changed.
 fn Balance.take_back(edit self) -> Bool {
+  claim if (old self).is_balanced() { @is_balanced() }
+
   var has_changed = false
   for line in 0..@chosen.size {
     for choice in 0..@chosen[line] {
-      if @passes(@sums_with(line, choice)) {
+      if @passes_with(line, choice) {
         @choose(line, choice)
         has_changed = true
         break
@@ -176,6 +263,8 @@ fn Balance.take_back(edit self) -> Bool {
 
 // Some lines can only have gentler choices if they all change at once. Returns false if none did.
 fn Balance.take_back_together(edit self) -> Bool {
+  claim if (old self).is_balanced() { @is_balanced() }
+
   before = List.filled_by(@chosen.size, line => @current(line).intrusion)
   counts = List.filled_by(@chosen.size, line => {
     @choices[line].count(choice => choice.intrusion <= before[line])
@@ -186,6 +275,8 @@ fn Balance.take_back_together(edit self) -> Bool {
 
 // Returns false if no combination passes, or there are too many to try.
 fn Balance.try_everything(edit self) -> Bool {
+  claim if result { @is_balanced() }
+
   @try_combinations(@choices.map(choices => choices.size), (_, _) => true)
 }
 
@@ -195,6 +286,8 @@ const max_combinations = 1_000
 // Looks among each line's first `counts[line]` choices for a combination that passes and has a
 // wanted choice in it. Returns false, and changes nothing, if it finds none.
 fn Balance.try_combinations(edit self, counts: [Int], is_wanted: fn(Size, Choice) -> Bool) -> Bool {
+  claim if result { @is_balanced() } else { @chosen == old @chosen }
+
   var combinations = 1
   for count in counts {
     combinations *= count
@@ -210,9 +303,14 @@ fn Balance.try_combinations(edit self, counts: [Int], is_wanted: fn(Size, Choice
       has_wanted = has_wanted or is_wanted(line, @current(line))
     }
 
-    if has_wanted and @passes(@sums) { return true }
+    if has_wanted and @passes() { return true }
   }
 
-  for line, choice in before { @choose(line, choice) }
+  for line, choice in before {
+    invariant @chosen[..line] == before[..line]
+
+    @choose(line, choice)
+  }
+
   false
 }

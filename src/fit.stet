@@ -14,9 +14,7 @@ pub fn fit(profile: Profile, sale: Sale) -> Invoice fails Unfixable {
   claim if succeeds { invoice.is_right(result, sale, profile) }
 
   // The final check never refuses what the search chose.
-  claim if balance.plans never called {
-    every invoice.issue(_, _, _) returned issued { issued is not none }
-  }
+  claim every invoice.issue(_, _, _) returned issued { issued is not none }
 
   check_field("the amount paid", sale.paid, profile.amount)
   check_lines_add_up(profile, sale)

@@ -128,3 +128,44 @@ proof fn rounding_is_unique(quotient: Int, top: Int, bottom: Int, rounding: Roun
   scaling_keeps_order(size, max(top, -top) / bottom, bottom)
   scaling_keeps_order(size, max(top, -top) / bottom + 1, bottom)
 }
+
+proof fn sum_with(a: Int, b: Int, y: Ratio) {
+  require b > 0
+  claim of(a, b).plus(y) == of(a * y.bottom + y.top * b, b * y.bottom)
+
+  x = of(a, b)
+  multiply_both_sides(x.top * b, a * x.bottom, y.bottom * y.bottom)
+  same_value(
+    x.top * y.bottom + y.top * x.bottom,
+    x.bottom * y.bottom,
+    a * y.bottom + y.top * b,
+    b * y.bottom,
+  )
+}
+
+pub proof fn plus_zero(x: Ratio, y: Ratio) {
+  claim x.plus(y).plus(of(0, 1)) == x.plus(y)
+
+  sum_of(x.top * y.bottom + y.top * x.bottom, x.bottom * y.bottom, 0, 1)
+}
+
+pub proof fn plus_swaps(x: Ratio, y: Ratio, z: Ratio) {
+  claim x.plus(y).plus(z) == x.plus(z).plus(y)
+  claim x.plus(y).plus(z) == x.plus(y.plus(z))
+
+  sum_with(x.top * y.bottom + y.top * x.bottom, x.bottom * y.bottom, z)
+  sum_with(x.top * z.bottom + z.top * x.bottom, x.bottom * z.bottom, y)
+  sum_with(y.top * z.bottom + z.top * y.bottom, y.bottom * z.bottom, x)
+}
+
+// A running total stays right when one of its terms is taken out and another is put in.
+pub proof fn term_is_replaced(before: Ratio, x: Ratio, y: Ratio, after: Ratio) {
+  claim before.plus(x).plus(after).minus(x).plus(y) == before.plus(y).plus(after)
+
+  plus_swaps(before, x, after)
+  plus_swaps(before, y, after)
+  plus_swaps(before.plus(after), x, x.negated())
+  sum_with(-x.top, x.bottom, x)
+  same_value(0, x.bottom * x.bottom, 0, 1)
+  plus_zero(before, after)
+}
