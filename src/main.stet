@@ -4,8 +4,11 @@
 import cli
 import io
 import json
+import runtime
 import system
+import tasks
 import ./fit
+import ./invoice { is_right }
 import ./output
 import ./profile { BadEquation, Profile }
 import ./sale
@@ -22,6 +25,7 @@ const some_sales_reported: u8 = 1
 const unusable_input: u8 = 2
 const output_lost: u8 = 3
 
+type Refused { reason: Text }
 type OutputLost { cause: io.Error }
 
 fn main() -> u8 {
@@ -36,8 +40,18 @@ fn main() -> u8 {
     return unusable_input
   }
 
+  answer_all(rules, options.sales?.path())
+}
+
+// Returns the exit code.
+fn answer_all(rules: Profile, sales: Path?) -> u8 {
   var line_number = 0, fitted = 0, reported = 0
-  io.reader_or_stdin(options.sales?.path()).each_line(line => {
+  io.reader_or_stdin(sales).each_line(line => {
+    // Only a blank line goes unanswered.
+    claim if succeeds and not line.trim().is_empty() {
+      answer.calls.size == 1 and answer(line: line) returned _
+    }
+
     line_number += 1
     if line.trim().is_empty() { return }
     if answer(rules, line, line_number) { fitted += 1 } else { reported += 1 }
@@ -58,24 +72,50 @@ fn main() -> u8 {
 // Prints the invoice for one line of input and returns true, or else reports why there's none.
 fn answer(rules: Profile, line: [u8], line_number: Int) -> Bool {
   claim if succeeds and result {
-    io.write_stdout.calls.size == 1 and io.write_stdout returned _ and fit.fit returned _
+    io.write_stdout.calls.size == 1 and io.write_stdout returned _
   }
 
   claim if succeeds and not result { io.write_stdout never called and report called }
-
-  given = sale.read(line) catch e {
-    report("input line {line_number}: not a valid sale: {describe(e)}")
-    return false
+  claim before io.write_stdout(bytes) {
+    printed_invoice(rules, line) returns text and bytes == text.bytes + ['\n']
   }
 
-  invoice = fit.fit(rules, given) catch e {
-    report("input line {line_number}: sale {given.id} is unfixable: {e.reason}")
+  // A panic ends only this sale, and the rest of the batch is still answered.
+  text = tasks.isolated(() => printed_invoice(rules, line)) catch e {
+    problem = match e {
+      Refused(refused) => refused.reason
+      tasks.StopReport(stop) => "not fitted, by a fault in this program: {stop}{place_of_stop()}"
+    }
+
+    report("input line {line_number}: {problem}")
     return false
   }
 
   // A buffered print's loss wouldn't show in the exit code of a run that also reported a sale.
-  io.write_stdout(output.json_line(rules, invoice) + "\n") catch cause { fail OutputLost { cause } }
+  io.write_stdout(text + "\n") catch cause { fail OutputLost { cause } }
   true
+}
+
+fn printed_invoice(rules: Profile, line: [u8]) -> Text {
+  claim if succeeds {
+    sale.read(line) returns given
+      and fit.fit(rules, given) returns fitted
+      and is_right(fitted, given, rules)
+      and json.try_decode<output.PrintedInvoice>(result) is some(printed)
+      and output.shows_invoice(rules, printed, fitted)
+  }
+
+  given = sale.read(line) catch e { fail Refused { reason: "not a valid sale: {describe(e)}" } }
+  fitted = fit.fit(rules, given) catch e {
+    fail Refused { reason: "sale {given.id} is unfixable: {e.reason}" }
+  }
+
+  output.json_line(rules, fitted)
+}
+
+fn place_of_stop() -> Text {
+  details = runtime.last_stop() else return ""
+  if details.file.is_empty() { "" } else { " at {details.file}:{details.line}" }
 }
 
 // The error's own text is meant for logs, and hides the names of unknown keys.

@@ -1,5 +1,8 @@
 // These tests run the real main on a simulated machine.
+import sim
 import server/scenarios { CommandResult, run_command, write_file }
+import ./equation
+import ./record
 import ./samples
 
 fn with_tool(scene: fn()) {
@@ -84,5 +87,33 @@ test "the example shows each repair" with scenarios {
       "discount 1.0000 x 19.99",
     ]
     expect result.exit_code == 1 and result.stderr.contains("sale 1005 is unfixable")
+  })
+}
+
+// No profile that's read can panic, so this one's equation asks for a value that records don't
+// have.
+fn main_with_a_fault() -> u8 {
+  var rules = samples.profile_of() catch _ { panic("it parses") }
+  names = record.input_names.map(name => name) + ["missing"]
+  faulty = equation.parse("missing = 0", names) catch _ { panic("it parses") }
+  rules.record_equations.push(faulty)
+  answer_all(rules, none)
+}
+
+test "a panic loses only its own sale, which is reported" with scenarios {
+  sim.allow_panics(2)
+  scenarios.run(main_with_a_fault, autostart: false, () => {
+    sales = sale_json("A", "2", "1.5", "3")
+      + sale_json("C", "0", "1", "1")
+      + sale_json("D", "1", "1", "1")
+    result = run_command("", input: sales)
+    expect result.exit_code == 1 and result.stdout == ""
+
+    [first, second, third, summary] = result.stderr.lines() else panic("each sale has a line")
+    fault = "not fitted, by a fault in this program: the work panicked at src/equation.stet:"
+    expect first.starts_with("invoice-fit: input line 1: {fault}")
+    expect second.starts_with("invoice-fit: input line 2: not a valid sale")
+    expect third.starts_with("invoice-fit: input line 3: {fault}")
+    expect summary == "invoice-fit: 0 sales fitted, 3 reported"
   })
 }

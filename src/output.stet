@@ -24,10 +24,7 @@ pub fn json_line(profile: Profile, invoice: Invoice) -> Text {
   proved require fits_fields(invoice, profile)
 
   claim json.try_decode<PrintedInvoice>(result) is some(printed)
-    and printed.id == invoice.id
-    and shows_in(profile.amount, printed.paid, invoice.paid)
-    and printed.records.size == invoice.rows.size
-    and every at, row in invoice.rows { shows(profile, printed.records[at], row) }
+    and shows_invoice(profile, printed, invoice)
 
   json.encode(PrintedInvoice {
     id: invoice.id,
@@ -37,6 +34,13 @@ pub fn json_line(profile: Profile, invoice: Invoice) -> Text {
 }
 
 // Whether all that's printed is exactly what was checked, and no longer than its field.
+pub spec fn shows_invoice(profile: Profile, printed: PrintedInvoice, invoice: Invoice) -> Bool {
+  printed.id == invoice.id
+    and shows_in(profile.amount, printed.paid, invoice.paid)
+    and printed.records.size == invoice.rows.size
+    and every at, row in invoice.rows { shows(profile, printed.records[at], row) }
+}
+
 spec fn shows(profile: Profile, printed: PrintedRecord, row: Row) -> Bool {
   entry = row.record
   printed.line == row.line_number
