@@ -101,6 +101,7 @@ def run(profile, sales):
     assert done.returncode == (1 if reported else 0), (profile, done.stderr[-500:])
     answered = [int(id) for id in [invoice["id"] for invoice in invoices] + reported]
     assert sorted(answered) == list(range(len(sales)))
+    assert answered[: len(invoices)] == sorted(answered[: len(invoices)]), "invoices are out of order"
 
     record_equations = [compiled(each) for each in profile["record_equations"]]
     sale_equations = [compiled(each) for each in profile["sale_equations"]]
