@@ -45,6 +45,8 @@ fn main() -> u8 {
 
 // Returns the exit code.
 fn answer_all(rules: Profile, sales: Path?) -> u8 {
+  claim never uses Stdout except [answer]
+
   var line_number = 0, fitted = 0, reported = 0
   io.reader_or_stdin(sales).each_line(line => {
     // Only a blank line goes unanswered.
@@ -76,6 +78,7 @@ fn answer(rules: Profile, line: [u8], line_number: Int) -> Bool {
   }
 
   claim if succeeds and not result { io.write_stdout never called and report called }
+  claim never uses Stdout except [io.write_stdout]
   claim before io.write_stdout(bytes) {
     printed_invoice(rules, line) returns text and bytes == text.bytes + ['\n']
   }
@@ -123,4 +126,8 @@ fn describe(error: json.Error) -> Text {
   if error.path.is_empty() { "{error.reason}" } else { "{error.path} {error.reason}" }
 }
 
-fn report(message: Str) { Log.line("invoice-fit: {system.unquoted_line(message)}") }
+fn report(message: Str) {
+  claim Log.line called
+
+  Log.line("invoice-fit: {system.unquoted_line(message)}")
+}
