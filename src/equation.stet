@@ -77,9 +77,7 @@ fn Expression.sum(self, rows: [List<Fraction>]) -> Fraction? {
   claim if result is some(sum) { sum.exact() == @total(exact_rows(rows)) }
 
   var sum = Fraction.of(0)
-  proof ratio.same_value(0, number.one, 0, 1)
   for at, row in rows {
-    invariant every done in 0..at { @meaning(exact_rows(rows)[done]) is not none }
     invariant sum.exact() == @total(exact_rows(rows)[..at])
 
     sum = sum.plus(try @value(row))

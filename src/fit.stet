@@ -2,7 +2,7 @@
 import ./balance
 import ./invoice { Invoice }
 import ./number { Number }
-import ./plan { Plan, written_up_to }
+import ./plan { Plan, work_together, written_up_to }
 import ./profile { Field, Profile }
 import ./record { Record }
 import ./sale { Line, Sale }
@@ -21,6 +21,10 @@ pub fn fit(profile: Profile, sale: Sale) -> Invoice fails Unfixable {
 
   var plans = List<Plan>()
   for at, line in sale.lines {
+    // Without this, the proof needs a long search.
+    invariant plans.size == at
+      and every done in 0..at { plans[done].works(profile, sale.lines[done]) }
+
     plan = fit_line(profile, line) catch e {
       fail Unfixable { reason: "line {at + 1} ({line.item}): {e.reason}" }
     }
@@ -34,6 +38,8 @@ pub fn fit(profile: Profile, sale: Sale) -> Invoice fails Unfixable {
     }
   }
 
+  // Either way, the plans now meet what `issue` checks.
+  prove work_together(plans, profile, sale)
   invoice.issue(profile, sale, plans) else panic("the search chose a plan that isn't acceptable")
 }
 

@@ -143,7 +143,6 @@ pub fn Fraction.rounded(self, decimals: Decimals, rounding: Round) -> Fraction {
   claim result.bottom() == number.power_of_ten(decimals)
   claim big.is_rounded_quotient(result.top(), @top() * result.bottom(), @bottom(), rounding)
   claim result.exact() == @exact().rounded(10.power(decimals), rounding) by {
-    prove result.bottom() == 10.power(decimals) by { cases decimals }
     ratio.rounding_of(@top(), @bottom(), result.bottom(), rounding, result.top())
   }
 

@@ -36,9 +36,7 @@ pub proof fn rows_are_replaced(
     )
   }
 
-  sums_add_up(equation, before, removed)
   sums_add_up(equation, before + removed, after)
-  sums_add_up(equation, before, inserted)
   sums_add_up(equation, before + inserted, after)
 }
 
@@ -49,11 +47,8 @@ proof fn totals_add_up(term: Expression, a: [List<Ratio>], b: [List<Ratio>]) {
   if b.last() is some(last) {
     rest = b[..b.size - 1]
     totals_add_up(term, a, rest)
-    prove (a + b)[..(a + b).size - 1] == a + rest
     ratio.plus_swaps(term.total(a), term.total(rest), term.meaning(last) else zero)
   } else if a.last() is some(last) {
     ratio.plus_zero(term.total(a[..a.size - 1]), term.meaning(last) else zero)
-  } else {
-    ratio.sum_of(0, 1, 0, 1)
   }
 }

@@ -33,8 +33,6 @@ pub proof fn sum_of(a: Int, b: Int, c: Int, d: Int) {
 
   x = of(a, b)
   y = of(c, d)
-  multiply_both_sides(x.top * b, a * x.bottom, y.bottom * d)
-  multiply_both_sides(y.top * d, c * y.bottom, x.bottom * b)
   same_value(x.top * y.bottom + y.top * x.bottom, x.bottom * y.bottom, a * d + c * b, b * d)
 }
 
@@ -44,8 +42,6 @@ pub proof fn product_of(a: Int, b: Int, c: Int, d: Int) {
 
   x = of(a, b)
   y = of(c, d)
-  multiply_both_sides(x.top * b, a * x.bottom, y.top * d)
-  multiply_both_sides(y.top * d, c * y.bottom, a * x.bottom)
   same_value(x.top * y.top, x.bottom * y.bottom, a * c, b * d)
 }
 
@@ -56,8 +52,6 @@ pub proof fn sign_of(a: Int, b: Int) {
   claim of(a, b).abs() == of(max(a, -a), b)
 
   x = of(a, b)
-  scaling_keeps_order(x.top, 0, b)
-  scaling_keeps_order(a, 0, x.bottom)
   same_value(-x.top, x.bottom, -a, b)
   same_value(x.top, x.bottom, a, b)
 }
@@ -71,8 +65,6 @@ pub proof fn quotient_of(a: Int, b: Int, c: Int, d: Int, top: Int, bottom: Int) 
   sign_of(c, d)
   multiply_both_sides(x.top * b, a * x.bottom, c * y.bottom * bottom)
   multiply_both_sides(y.top * d, c * y.bottom, a * x.bottom * bottom)
-  multiply_both_sides(top * (b * c), a * d * bottom, y.top * x.bottom)
-  prove (x.top * y.bottom * bottom) * (b * c) == (top * y.top * x.bottom) * (b * c)
   prove x.top * y.bottom * bottom == top * y.top * x.bottom
   if c < 0 {
     same_value(-x.top * y.bottom, -y.top * x.bottom, top, bottom)
@@ -86,12 +78,6 @@ pub proof fn order_of(a: Int, b: Int, c: Int, d: Int) {
   claim of(a, b).is_below(of(c, d)) == (a * d < c * b)
   claim (of(a, b) == of(c, d)) == (a * d == c * b)
 
-  x = of(a, b)
-  y = of(c, d)
-  multiply_both_sides(x.top * b, a * x.bottom, y.bottom * d)
-  multiply_both_sides(y.top * d, c * y.bottom, x.bottom * b)
-  scaling_keeps_order(x.top * y.bottom, y.top * x.bottom, b * d)
-  scaling_keeps_order(a * d, c * b, x.bottom * y.bottom)
   if a * d == c * b { same_value(a, b, c, d) }
 }
 
@@ -100,7 +86,6 @@ pub proof fn rounding_of(a: Int, b: Int, scale: Int, rounding: Round, quotient: 
   claim of(a, b).rounded(scale, rounding) == of(quotient, scale)
 
   x = of(a, b)
-  multiply_both_sides(x.top * b, a * x.bottom, scale)
   rounding_scales(quotient, a * scale, b, rounding, x.bottom)
   rounding_scales(quotient, x.top * scale, x.bottom, rounding, b)
   rounding_is_unique(quotient, x.top * scale, x.bottom, rounding)
@@ -110,23 +95,11 @@ proof fn rounding_scales(quotient: Int, top: Int, bottom: Int, rounding: Round, 
   require bottom > 0, factor > 0
   claim big.is_rounded_quotient(quotient, top * factor, bottom * factor, rounding)
     == big.is_rounded_quotient(quotient, top, bottom, rounding)
-
-  error = quotient * bottom - top
-  scaling_keeps_order(top, 0, factor)
-  scaling_keeps_order(error, 0, factor)
-  scaling_keeps_order(error, bottom, factor)
-  scaling_keeps_order(error, -bottom, factor)
-  scaling_keeps_order(2 * error, bottom, factor)
-  scaling_keeps_order(2 * error, -bottom, factor)
 }
 
 proof fn rounding_is_unique(quotient: Int, top: Int, bottom: Int, rounding: Round) {
   require bottom > 0, big.is_rounded_quotient(quotient, top, bottom, rounding)
   claim quotient == rounded_quotient(top, bottom, rounding)
-
-  size = if top < 0 { -quotient } else { quotient }
-  scaling_keeps_order(size, max(top, -top) / bottom, bottom)
-  scaling_keeps_order(size, max(top, -top) / bottom + 1, bottom)
 }
 
 proof fn sum_with(a: Int, b: Int, y: Ratio) {
@@ -134,7 +107,6 @@ proof fn sum_with(a: Int, b: Int, y: Ratio) {
   claim of(a, b).plus(y) == of(a * y.bottom + y.top * b, b * y.bottom)
 
   x = of(a, b)
-  multiply_both_sides(x.top * b, a * x.bottom, y.bottom * y.bottom)
   same_value(
     x.top * y.bottom + y.top * x.bottom,
     x.bottom * y.bottom,
