@@ -31,3 +31,5 @@ SPEC.md is a short brief. These are the answers that the program assumes, for th
 - A line that passed by itself may still be repaired, if a sale equation needs that.
 - Invoices keep the order of their sales. Ids aren't checked for repeats, and blank lines are skipped.
 - A number is padded to its field's decimals. A price gets only the extra digits that it needs.
+- A sale that hits a fault in the program is reported by its input line, like any other that isn't
+  fitted, so the exit code is 1.

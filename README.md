@@ -59,25 +59,38 @@ Each line gets the first of these that's permitted and passes.
 3. A split, with the fewest decimals in its prices and then in its quantities.
 4. The smallest discount or surcharge at the listed price, or else at a price next to the exact one.
 
-If those together break a sale equation, lines get other repairs until it passes. That search and the
-one for splits don't try everything, and all of them assume that `gross` is about
+If those together break a sale equation, lines get other repairs until it passes. Where the repairs
+that were found make up to 1,000 combinations, none is overlooked. With more, that search doesn't try
+everything, and nor does the one for splits. All of them assume that `gross` is about
 `quantity * unit_price`. So "unfixable" means that no repair was found, not that none exists.
 
 ## How sure this is
-**Proved,** from the sale as it was read to its invoice's JSON:
-- The records' totals add up to the amount paid.
-- Each item keeps its total quantity, and each tax category keeps its value.
-- The printed digits are exactly the values that were checked.
+**Proved** of every invoice, from the sale and the profile as they were read to the bytes that are
+written:
+- The records' totals add up to the amount paid. Each line keeps its own quantity, total, item and
+  tax category, so nothing moves between items or categories.
+- Every record equation and sale equation, as it was parsed, is true in exact rational numbers.
+  src/meaning.stet says what an equation means, and the evaluator is proved to agree.
+- Each line's records are the repair that they're labeled with. Prices, discounts and surcharges stay
+  within their limits. A split is one that the profile permits, is between adjacent prices, and cuts
+  a whole quantity only into whole ones.
+- The printed digits are exactly those values. No number is longer than its field, apart from the
+  extra price digits that are permitted and needed.
 
-The arithmetic and rounding that equations are built on are proved exact too.
+These hold because a last check refuses any other invoice. It's also proved that this check never
+refuses what the search chose, and that each line of input that isn't blank gets either one invoice
+or a report, unless input or output fails or a panic stops the run.
 
-**Checked on every invoice** before it's printed, with a proof that the check can't be skipped: it
-fits the fields, passes every equation and uses only permitted repairs, within their limits.
-
-**Only tested:** reading sales and profiles, parsing and evaluating equations, padding numbers to
-their fields, that a split's prices are adjacent, that each sale's JSON is printed or else the sale is
-reported, and that the gentlest repair is found. One test compares the search with trying every repair
-on 40,000 small lines, and test/audit.py checks the built program's output with separate arithmetic.
+**Only tested:**
+- Reading sales and profiles, and parsing equations. One test parses generated equations whose values
+  it knows, and test/audit.py checks the built program's output with separate arithmetic.
+- That a repair is found at all, and that it's the gentlest. The search for one line is compared with
+  trying every repair on 40,000 small lines. Under sale equations, 6,000 sales of up to four lines are
+  compared with every combination of the repairs that were found. For longer sales, the test is only
+  that no line could be gentler by itself.
+- That invoices keep their order, what reports say, and the exit codes.
+- That a panic while reading or fitting a sale is reported, and the batch goes on. The search isn't
+  proved to be free of panics, or to end.
 
 100,000 sales of three lines take about 3 seconds. A long sale that can't pass a sale equation is
-slower: 0.2 seconds for 990 lines, or over 20 if the equation sums a quotient.
+slower: 0.1 seconds for 990 lines, or 15 to 20 if the equation sums a quotient.
