@@ -101,7 +101,9 @@ fn main_with_a_fault() -> u8 {
 }
 
 test "a panic loses only its own sale, which is reported" with scenarios {
-  sim.allow_panics(2)
+  // Every valid sale reaches the planted fault, and a damaged copy of the input may have more of
+  // them.
+  sim.allow_panics(1_000)
   scenarios.run(main_with_a_fault, autostart: false, () => {
     sales = sale_json("A", "2", "1.5", "3")
       + sale_json("C", "0", "1", "1")
