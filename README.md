@@ -77,9 +77,11 @@ written:
 - The printed digits are exactly those values. No number is longer than its field, apart from the
   extra price digits that are permitted and needed.
 
-These hold because a last check refuses any other invoice. It's also proved that this check never
-refuses what the search chose, and that each line of input that isn't blank gets either one invoice
-or a report, unless input or output fails or a panic stops the run.
+These hold because a last check refuses any other invoice. Three more things are proved:
+- That check never refuses what the search chose.
+- A sale that already passes is never called unfixable, and none of its numbers change.
+- Each line of input that isn't blank gets either one invoice or a report, unless input or output
+  fails or a panic stops the run.
 
 **Only tested:**
 - Reading sales and profiles, and parsing equations. One test parses generated equations whose values

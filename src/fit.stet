@@ -13,6 +13,13 @@ pub data Unfixable { reason: Text }
 pub fn fit(profile: Profile, sale: Sale) -> Invoice fails Unfixable {
   claim if succeeds { invoice.is_right(result, sale, profile) }
 
+  // A sale that already passes is never reported, and none of its numbers change.
+  claim if passes_as_listed(profile, sale) {
+    succeeds
+      and result.rows.map(row => row.record)
+        == written_up_to(sale.lines.size, sale.lines, as_listed(sale))
+  }
+
   // The final check never refuses what the search chose.
   claim every invoice.issue(_, _, _) returned issued { issued is not none }
 
@@ -24,6 +31,7 @@ pub fn fit(profile: Profile, sale: Sale) -> Invoice fails Unfixable {
     // Without this, the proof needs a long search.
     invariant plans.size == at
       and every done in 0..at { plans[done].works(profile, sale.lines[done]) }
+    invariant if passes_as_listed(profile, sale) { plans == as_listed(sale)[..at] }
 
     plan = fit_line(profile, line) catch e {
       fail Unfixable { reason: "line {at + 1} ({line.item}): {e.reason}" }
@@ -41,6 +49,14 @@ pub fn fit(profile: Profile, sale: Sale) -> Invoice fails Unfixable {
   // Either way, the plans now meet what `issue` checks.
   prove work_together(plans, profile, sale)
   invoice.issue(profile, sale, plans) else panic("the search chose a plan that isn't acceptable")
+}
+
+spec fn as_listed(sale: Sale) -> [Plan] { sale.lines.map(line => Plan.as_listed(line)) }
+
+spec fn passes_as_listed(profile: Profile, sale: Sale) -> Bool {
+  sale.lines.sum(line => line.total) == sale.paid
+    and profile.amount.can_hold(sale.paid)
+    and work_together(as_listed(sale), profile, sale)
 }
 
 fn all_records(sale: Sale, plans: [Plan]) -> List<Record> {
@@ -69,6 +85,9 @@ fn check_lines_add_up(profile: Profile, sale: Sale) {
 }
 
 fn fit_line(profile: Profile, line: Line) -> Plan {
+  claim if succeeds { result.works(profile, line) }
+  claim if Plan.as_listed(line).works(profile, line) { succeeds and result == Plan.as_listed(line) }
+
   check_field("the quantity", line.quantity, profile.quantity)
   check_field("the total", line.total, profile.amount)
   search.gentlest_plan(profile, line)

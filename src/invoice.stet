@@ -20,6 +20,10 @@ pub fn issue(profile: Profile, sale: Sale, plans: [Plan]) -> Invoice? {
   require plans.size == sale.lines.size
 
   claim if result is some(invoice) { is_right(invoice, sale, profile) }
+  claim if result is some(invoice) {
+    invoice.rows.map(row => row.record) == written_up_to(plans.size, sale.lines, plans)
+  }
+
   claim (result is not none)
     == (sale.lines.sum(line => line.total) == sale.paid
       and profile.amount.can_hold(sale.paid)

@@ -19,6 +19,8 @@ type Attempt =
 
 // The least intrusive comes first.
 fn attempts(profile: Profile) -> List<Attempt> {
+  claim result.first() is some(:as_listed)
+
   fewest = profile.unit_price.decimals
   most = profile.repairs.max_price_decimals
   var order: List<Attempt> = [:as_listed]
@@ -42,6 +44,7 @@ fn attempts(profile: Profile) -> List<Attempt> {
 
 pub fn gentlest_plan(profile: Profile, line: Line) -> Plan? {
   claim if result is some(plan) { plan.works(profile, line) }
+  claim if Plan.as_listed(line).works(profile, line) { result == some(Plan.as_listed(line)) }
 
   search = Search { profile, line }
   for attempt in attempts(profile) {
@@ -68,6 +71,10 @@ pub fn all_plans(profile: Profile, line: Line) -> List<Plan> {
 type Search { profile: read Profile, line: read Line }
 
 fn Search.run(self, attempt: Attempt) -> Plan? {
+  claim if attempt is :as_listed and Plan.as_listed(@line).works(@profile, @line) {
+    result == some(Plan.as_listed(@line))
+  }
+
   claim if result is some(plan) { plan.works(@profile, @line) }
 
   match attempt {
