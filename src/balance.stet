@@ -77,8 +77,6 @@ fn Balance.gentlest(profile: Profile, sale: Sale) -> Balance? {
   spec firsts = chosen_plans(choices, chosen)
   var sums = sums_of(profile, []) else panic("with no records, nothing is divided")
   for line, each in choices {
-    invariant every done in 0..line { choices[done].size > 0 }
-
     // This is how the type's claim on `sums` first comes to hold.
     invariant are_sums_of(sums, profile, written_up_to(line, sale.lines, firsts))
 

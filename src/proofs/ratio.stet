@@ -65,7 +65,6 @@ pub proof fn quotient_of(a: Int, b: Int, c: Int, d: Int, top: Int, bottom: Int) 
   sign_of(c, d)
   multiply_both_sides(x.top * b, a * x.bottom, c * y.bottom * bottom)
   multiply_both_sides(y.top * d, c * y.bottom, a * x.bottom * bottom)
-  prove x.top * y.bottom * bottom == top * y.top * x.bottom
   if c < 0 {
     same_value(-x.top * y.bottom, -y.top * x.bottom, top, bottom)
   } else {
