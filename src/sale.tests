@@ -28,3 +28,15 @@ test "a mistake is reported with its place" {
   expect complaint(`"total"`, `"discount": 1, "total"`).starts_with(`lines[0].discount`)
   expect read(`{"id": "A1", "paid": 0, "lines": []}`) fails json.Error { path: "lines", .. }
 }
+
+// Python writes "P\udce3o" for "Pão" in Latin-1, and a cut emoji leaves the other half.
+test "text with half a character is reported, and is never printed as other text" {
+  half = each(`"P\udce3o"`, `"Bolo \ud83c"`)
+  expect complaint(each(`"A1"`, `"Pão"`, `"ICMS 18"`), half)
+    == ": must not have an escape for half a surrogate pair"
+}
+
+test "escapes for whole characters are read" {
+  expect read(sample.replace("Pão", `P\u00e3o \ud83c\udf5e \\ud83c`)).lines[0].item
+    == `Pão 🍞 \ud83c`
+}
