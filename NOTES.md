@@ -27,6 +27,7 @@ SPEC.md is a short brief. These are the answers that the program assumes, for th
 - A line becomes at most two records, with the lower price first, and a split has no adjustment.
 - A quantity or a total that doesn't fit its field is never rounded. The sale is reported.
 - A quantity has to be more than 0. A price or a total may be 0, unless an equation forbids it.
+- Text is never altered. A sale that isn't UTF-8, or has an escape for half a character, is reported.
 - A report names the first problem in a sale, and there may be more.
 - A line that passed by itself may still be repaired, if a sale equation needs that.
 - Invoices keep the order of their sales. Ids aren't checked for repeats, and blank lines are skipped.

@@ -29,6 +29,12 @@ pub fn Sale.lines_total(self) -> Number? {
 // An unknown key is an error, since it might be a discount that the invoice would then leave out.
 pub fn read(source: [u8]) -> Sale fails json.Error {
   document = json.parse(source)
+
+  // Half a pair would be read as U+FFFD, which would change an id or merge two tax categories.
+  if json.has_lone_surrogate(source) {
+    fail document.root().error("must not have an escape for half a surrogate pair")
+  }
+
   document.deny_unknown_names(["id", "paid", "lines"])
   Sale {
     id: document.at("id").text(min: 1),
