@@ -51,7 +51,10 @@ pub fn fit(profile: Profile, sale: Sale) -> Invoice fails Unfixable {
   invoice.issue(profile, sale, plans) else panic("the search chose a plan that isn't acceptable")
 }
 
-spec fn as_listed(sale: Sale) -> [Plan] { sale.lines.map(line => Plan.as_listed(line)) }
+// This doesn't call `Plan.as_listed`, since a slip there would then change the claim too.
+spec fn as_listed(sale: Sale) -> [Plan] {
+  sale.lines.map(line => Plan.whole(line.unit_price, line.total))
+}
 
 spec fn passes_as_listed(profile: Profile, sale: Sale) -> Bool {
   sale.lines.sum(line => line.total) == sale.paid
