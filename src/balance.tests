@@ -78,3 +78,14 @@ test "a short sale is fitted though no single change gets nearer to passing" {
   expect balanced(["13.4 x 2.661 = 35.57", "0.5 x 3.08 = 1.53"], repairs, [rule])
     == "surcharge 2.654, price 3.069"
 }
+
+test "a line that passes within a tolerance can still get an adjustment" {
+  rule = "sum(gross) = round(sum(quantity * unit_price), 2)"
+  repairs = [samples.no_repairs, adjust]
+  expect balanced([third], repairs, [rule], samples.within_a_cent) == "surcharge 3.33"
+
+  // Each comes to 4.995, so the nearest gross won't do for both.
+  half = "1.5 x 3.33 = 5"
+  expect balanced([half, half], repairs, [rule], samples.within_a_cent)
+    == "surcharge 3.33, unchanged 3.33"
+}
