@@ -23,6 +23,10 @@ fn way_of(records: [Record]) -> Way {
   })
 }
 
+fn whole(line: Case, gross: Int) -> Way {
+  [Part { quantity: line.quantity, price: line.price, gross, total: line.total }]
+}
+
 table SaleRule       | source: Str {
   few_records        | "sum(1) <= 4"
   rounded_once       | "sum(gross) = round(sum(quantity * unit_price), 2)"
@@ -78,10 +82,10 @@ fn SaleCase.found(self) -> List<List<Way>> {
   })
 }
 
-// Every choice of one found repair for each line.
-fn SaleCase.combinations(self) -> List<List<Way>> {
+// Every choice of one way for each line.
+fn combinations_of(lines: [List<Way>]) -> List<List<Way>> {
   var combinations: List<List<Way>> = [[]]
-  for ways in @found() {
+  for ways in lines {
     combinations = combinations.flat_map(before => ways.map(way => before + [way]))
   }
 
@@ -128,7 +132,7 @@ test "a short sale is fitted if its repairs can pass together, and none could be
   for _ in 0..6_000 {
     size = 1 + rng.below(4)
     case = draw(edit rng, size)
-    combinations = case.combinations()
+    combinations = combinations_of(case.found())
     passing = combinations.filter(ways => case.passes(ways))
     chosen = case.fitted() else {
       expect (case, passing) == (case, [])
@@ -142,6 +146,22 @@ test "a short sale is fitted if its repairs can pass together, and none could be
   }
 
   expect balanced > 500 and unfixable > 500
+}
+
+// The ways here don't come from the search, so this notices one that it never offers.
+test "a short sale is fitted if rounding each line up or down at its listed price passes" {
+  set_time_limit(120s)
+  var rng = random.new(3), fitted = 0
+  for _ in 0..6_000 {
+    size = 1 + rng.below(3)
+    case = draw(edit rng, size)
+    ways = case.lines.map(line => line.rounded_grosses().map(gross => whole(line, gross)))
+    if not combinations_of(ways).any(each => case.passes(each)) { continue }
+    expect (case, case.fitted() is not none) == (case, true)
+    fitted += 1
+  }
+
+  expect fitted > 500
 }
 
 // These have too many combinations for the program or the model to try them all.

@@ -80,6 +80,15 @@ fn Case.smallest_adjustment(self, prices: [Int]) -> Int? {
     .min()
 }
 
+// The permitted grosses at the listed price that are its product rounded up or down.
+pub fn Case.rounded_grosses(self) -> List<Int> {
+  if @price % 10 != 0 and not @has_extra_digit { return [] }
+  product = @quantity * @price
+  @rule.grosses(product).filter(gross => {
+    (gross * 100 - product).abs() < 100 and -@max_surcharge <= gross - @total <= @max_discount
+  })
+}
+
 fn Case.model(self) -> Outcome {
   steps: List<Int> = if @has_extra_digit { [10, 1] } else { [10] }
   is_printable = steps.any(step => @price % step == 0)
