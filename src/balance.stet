@@ -103,6 +103,11 @@ fn choices_for(profile: Profile, line: Line) -> List<Choice> {
   for plan in search.all_plans(profile, line) {
     records = plan.records(line)
     sums = sums_of(profile, records) else continue
+
+    // To the sale equations this is the same as a gentler choice, so it would only add
+    // combinations.
+    if choices.any(gentler => are_equal(gentler.sums, sums)) { continue }
+
     var rounding = Fraction.of(0)
     for entry in records { rounding = rounding.plus(entry.rounding_error()) }
     choices.push(Choice { plan, intrusion: plan.intrusion(profile, line), sums, rounding })
@@ -119,6 +124,10 @@ fn sums_of(profile: Profile, records: [Record]) -> Sums? {
   var sums = Sums()
   for each in profile.sale_equations { sums.push(try each.sums(rows)) }
   sums
+}
+
+fn are_equal(a: Sums, b: Sums) -> Bool {
+  subtracted(a, b).all(row => row.all(difference => difference.compare(Fraction.of(0)) == 0))
 }
 
 fn added(a: Sums, b: Sums) -> Sums {

@@ -14,6 +14,8 @@ type Attempt =
   | exact_price(Decimals)  // the one that multiplies out best, which a sale equation may need
   | split(Decimals)
   | adjustment
+  // at the listed price, for a sale equation that's stricter than a record's
+  | rounded_gross(Round)
   | adjustment_with_new_price(Decimals)
   | opposite_adjustment(Decimals)  // the larger of that attempt's two, for a sale equation too
 
@@ -34,6 +36,8 @@ fn attempts(profile: Profile) -> List<Attempt> {
   }
 
   order.push(:adjustment)
+  order.push(:rounded_gross(:floor))
+  order.push(:rounded_gross(:ceiling))
   for decimals in fewest..=most {
     order.push(:adjustment_with_new_price(decimals))
     order.push(:opposite_adjustment(decimals))
@@ -84,6 +88,7 @@ fn Search.run(self, attempt: Attempt) -> Plan? {
     :split(decimals) => @split(decimals)
     :adjustment =>
       @adjusted_gross(@line.unit_price).map(gross => Plan.whole(@line.unit_price, gross))
+    :rounded_gross(rounding) => @rounded_gross(rounding)
     :adjustment_with_new_price(decimals) => @adjustments(decimals).get(0)
     :opposite_adjustment(decimals) => @adjustments(decimals).get(1)
   }
@@ -172,7 +177,7 @@ fn Search.split_for(self, target: Fraction, prices: Grid, parts: Grid) -> Plan? 
 
   step = prices.step()
   low_price: Number = min(prices.snap(@price_for(target), :floor), prices.last - step)
-  shortfall = target.minus(Fraction.of(@line.quantity).times(Fraction.of(low_price)))
+  shortfall = target.minus(@product(low_price))
   exact_part = shortfall.divided_by(Fraction.of(step)) else panic("a step is never 0")
   totals = try Grid.within(@profile.amount, 0, @line.total)
 
@@ -187,16 +192,35 @@ fn Search.split_for(self, target: Fraction, prices: Grid, parts: Grid) -> Plan? 
   none
 }
 
+// The grosses that need no more than a permitted discount or surcharge.
+fn Search.grosses(self) -> Grid? {
+  total = @line.total
+  lowest = total - @profile.repairs.max_surcharge.on(total)
+  highest = total + @profile.repairs.max_discount.on(total)
+  Grid.within(@profile.amount, lowest, highest)
+}
+
+fn Search.product(self, price: Number) -> Fraction {
+  Fraction.of(@line.quantity).times(Fraction.of(price))
+}
+
+fn Search.rounded_gross(self, rounding: Round) -> Plan? {
+  claim if result is some(plan) { plan.works(@profile, @line) }
+
+  price = @line.unit_price
+  @if_acceptable(:whole(price, (try @grosses()).snap(@product(price), rounding)))
+}
+
 // The accepted gross at this price that leaves the smallest discount or surcharge.
 fn Search.adjusted_gross(self, price: Number) -> Number? {
   claim if result is some(gross) { Plan.whole(price, gross).works(@profile, @line) }
 
-  total = @line.total
-  lowest = total - @profile.repairs.max_surcharge.on(total)
-  highest = total + @profile.repairs.max_discount.on(total)
-  amounts = try Grid.within(@profile.amount, lowest, highest)
-  product = Fraction.of(@line.quantity).times(Fraction.of(price))
-  amounts.nearest_accepted(Fraction.of(total), product, gross => @accepts(:whole(price, gross)))
+  grosses = try @grosses()
+  grosses.nearest_accepted(
+    Fraction.of(@line.total),
+    @product(price),
+    gross => @accepts(:whole(price, gross)),
+  )
 }
 
 // The prices on either side of the exact one leave the smallest discount and the smallest
