@@ -89,3 +89,10 @@ test "a line that passes within a tolerance can still get an adjustment" {
   expect balanced([half, half], repairs, [rule], samples.within_a_cent)
     == "surcharge 3.33, unchanged 3.33"
 }
+
+test "a line isn't given an adjustment where other lines' prices would do" {
+  repairs = [price_may_move, `"max_price_decimals": 3`, adjust]
+  rule = "sum(gross) = round(sum(quantity * unit_price), 2)"
+  expect balanced(["5.9 x 3.20 = 18.89", "15 x 3.41 = 51.11", "5.1 x 1.58 = 8.06"], repairs, [rule])
+    == "price 3.202, price 3.407, price 1.581"
+}
