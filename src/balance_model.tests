@@ -103,6 +103,23 @@ fn SaleCase.is_gentler(self, ways: [Way], than: [Way]) -> Bool {
   is_gentler
 }
 
+// The spec's order: 1 for prices, 2 for a split and 3 for an adjustment.
+fn stage(way: Way) -> Int {
+  [part] = way else return 2
+  if part.gross == part.total { 1 } else { 3 }
+}
+
+// The last stage that a line is taken to for the sale's sake, and not for its own.
+fn last_stage(ways: [Way], found: [List<Way>]) -> Int {
+  var last = 1
+  for at, way in ways {
+    if found[at].all(each => stage(each) >= stage(way)) { continue }
+    last = max(last, stage(way))
+  }
+
+  last
+}
+
 fn SaleCase.fitted(self) -> List<Way>? {
   profile = @lines[0].profile(@rules.map(rule => rule.source))
   lines = @lines.map(case => case.line())
@@ -132,7 +149,8 @@ test "a short sale is fitted if its repairs can pass together, and none could be
   for _ in 0..6_000 {
     size = 1 + rng.below(4)
     case = draw(edit rng, size)
-    combinations = combinations_of(case.found())
+    found = case.found()
+    combinations = combinations_of(found)
     passing = combinations.filter(ways => case.passes(ways))
     chosen = case.fitted() else {
       expect (case, passing) == (case, [])
@@ -142,6 +160,8 @@ test "a short sale is fitted if its repairs can pass together, and none could be
 
     expect passing.has(chosen)
     expect (case, passing.filter(ways => case.is_gentler(ways, chosen))) == (case, [])
+    last = last_stage(chosen, found)
+    expect (case, passing.filter(ways => last_stage(ways, found) < last)) == (case, [])
     if chosen != combinations[0] { balanced += 1 }
   }
 
