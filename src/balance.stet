@@ -1,6 +1,7 @@
 // Chooses other plans for a sale's lines, when the gentlest ones together break a sale equation.
 //
-// There can be too many combinations to try, so it changes one line at a time for as long as that
+// It tries other prices first, then splits too, and finally adjustments. There can be too many
+// combinations to try, so at each of those stages it changes one line at a time for as long as that
 // gets nearer to passing, and then takes back every change that turns out not to be needed. Where
 // the combinations that could still do better are few, it then tries them all.
 part proofs/balance
@@ -24,6 +25,9 @@ type Choice {
   sums: Sums,          // what its records add to the sale's
   rounding: Fraction,  // how far their gross is from quantity times price
 }
+
+// The spec's order of repairs: 1 for a price, 2 for a split and 3 for an adjustment.
+fn Choice.stage(self) -> Int { @intrusion.0.clamp(1, 3) }
 
 // How far a sale is from passing its equations.
 type Miss { broken: Int, gap: Fraction }
@@ -49,7 +53,33 @@ type Balance {
 pub fn plans(profile: Profile, sale: Sale) -> List<Plan>? {
   claim if result is some(chosen) { work_together(chosen, profile, sale) }
 
-  var balance = try Balance.gentlest(profile, sale)
+  found = sale.lines.map(line => choices_for(profile, line))
+  for stage in 1..=3 {
+    // A stage that adds no choice would only repeat the one before it.
+    if stage > 1 and not found.any(choices => adds_choice(stage, choices)) { continue }
+
+    allowed = found.map(choices => up_to(stage, choices))
+    if plans_among(profile, sale, allowed) is some(chosen) { return chosen }
+  }
+
+  none
+}
+
+// A line that needs a later stage by itself keeps its choices from that one.
+fn up_to(stage: Int, choices: [Choice]) -> List<Choice> {
+  choices.filter(choice => choice.stage() <= max(stage, choices[0].stage()))
+}
+
+fn adds_choice(stage: Int, choices: [Choice]) -> Bool {
+  choices.any(choice => choice.stage() == stage and choices[0].stage() < stage)
+}
+
+fn plans_among(profile: Profile, sale: Sale, take choices: List<List<Choice>>) -> List<Plan>? {
+  proved require are_choices_for(choices, profile, sale.lines)
+
+  claim if result is some(chosen) { work_together(chosen, profile, sale) }
+
+  var balance = try Balance.gentlest(profile, sale, choices)
   if not balance.settle() {
     // Roundings that nearly cancel make every single change look worse, so start again without
     // them.
@@ -67,12 +97,13 @@ pub fn plans(profile: Profile, sale: Sale) -> List<Plan>? {
 }
 
 // Starts each line at its gentlest choice. Returns none if a line has no choice at all.
-fn Balance.gentlest(profile: Profile, sale: Sale) -> Balance? {
+fn Balance.gentlest(profile: Profile, sale: Sale, take choices: List<List<Choice>>) -> Balance? {
+  proved require are_choices_for(choices, profile, sale.lines)
+
   claim if result is some(balance) {
     identical(balance.profile, profile) and identical(balance.sale, sale)
   }
 
-  choices = sale.lines.map(line => choices_for(profile, line))
   chosen: List<Size> = List.filled(choices.size, 0)
   spec firsts = chosen_plans(choices, chosen)
   var sums = sums_of(profile, []) else panic("with no records, nothing is divided")
