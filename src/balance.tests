@@ -96,3 +96,10 @@ test "a line isn't given an adjustment where other lines' prices would do" {
   expect balanced(["5.9 x 3.20 = 18.89", "15 x 3.41 = 51.11", "5.1 x 1.58 = 8.06"], repairs, [rule])
     == "price 3.202, price 3.407, price 1.581"
 }
+
+test "small changes add up, where the equation's rounding hides each one" {
+  // Ten at 3.333 come to 99.99, and it takes two at 3.334 to round up to 100.00.
+  repairs = [price_may_move, `"max_price_decimals": 3`]
+  rule = "paid = round(sum(quantity * unit_price), 2)"
+  expect balanced(List.filled(10, third), repairs, [rule]).count("price 3.33") == 10
+}
