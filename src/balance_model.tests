@@ -209,3 +209,34 @@ test "no line of a long sale could have a gentler repair by itself" {
 
   expect balanced > 50
 }
+
+// With up to 5 units, the prices on both sides of the exact one round to the line's total. All the
+// low ones come to no more than was paid and all the high ones to no less, and each step from one
+// to the other is half a cent at most, so some mix of them has to pass.
+test "a long sale of small quantities is fitted by its prices alone" {
+  set_time_limit(120s)
+  var rng = random.new(4)
+  for _ in 0..600 {
+    shared = Case {
+      ..search_model.draw(edit rng),
+      rule: if rng.below(2) == 0 { :half_up } else { :tolerant },
+      max_change: 20,
+      has_extra_digit: true,
+    }
+
+    // Lines that repeat all round the same way, so their errors don't cancel.
+    items = List.filled_by(1 + rng.below(3), _ => {
+      quantity = 10 + rng.below(41)
+      price = 100 + rng.below(5_000)
+      Case { ..shared, quantity, price: price / 10 * 10, total: (quantity * price + 50) / 100 }
+    })
+
+    case = SaleCase {
+      lines: List.filled_by(10 + rng.below(20), _ => items[rng.below(items.size)]),
+      rules: [if rng.below(2) == 0 { :rounded_once } else { :paid_rounded_once }],
+    }
+
+    is_fitted = case.fitted() is some(ways) and ways.all(way => stage(way) == 1)
+    expect (case, is_fitted) == (case, true)
+  }
+}
