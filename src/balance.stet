@@ -6,7 +6,7 @@
 // the combinations that could still do better are few, it then tries them all.
 part proofs/balance
 
-import ./equation
+import ./equation { Equation }
 import ./fraction { Fraction, exact_list }
 import ./number
 import ./plan { Intrusion, Plan, work_together, written_up_to }
@@ -80,12 +80,7 @@ fn plans_among(profile: Profile, sale: Sale, take choices: List<List<Choice>>) -
   claim if result is some(chosen) { work_together(chosen, profile, sale) }
 
   var balance = try Balance.gentlest(profile, sale, choices)
-  if not balance.settle() {
-    // Roundings that nearly cancel make every single change look worse, so start again without
-    // them.
-    balance.choose_most_exact()
-    if not balance.settle() and not balance.try_everything() { return none }
-  }
+  if not balance.find_passing() { return none }
 
   while balance.take_back() or balance.take_back_together() {
     invariant balance.is_balanced()
@@ -201,7 +196,8 @@ fn Balance.choose(edit self, line: Size, choice: Size) {
   @chosen[line] = choice
 }
 
-fn Balance.miss(self, sums: Sums) -> Miss {
+// `gauges` has an equation for each sale equation, whose gap counts if that one is broken.
+fn Balance.miss(self, sums: Sums, gauges: [Equation]) -> Miss {
   claim (result.broken == 0) == @is_true_of(sums)
 
   var miss = Miss { broken: 0, gap: Fraction.of(0) }
@@ -210,7 +206,7 @@ fn Balance.miss(self, sums: Sums) -> Miss {
     prove exact_list(inputs) == [ratio.of(@sale.paid, number.one)] + exact_list(sums[at])
     if each.holds(inputs) { continue }
     miss.broken += 1
-    if each.gap(inputs) is some(gap) { miss.gap = miss.gap.plus(gap) }
+    if gauges[at].gap(inputs) is some(gap) { miss.gap = miss.gap.plus(gap) }
   }
 
   miss
@@ -219,7 +215,7 @@ fn Balance.miss(self, sums: Sums) -> Miss {
 fn Balance.passes(self) -> Bool {
   claim result == @is_balanced()
 
-  @miss(@sums).broken == 0
+  @miss(@sums, @profile.sale_equations).broken == 0
 }
 
 fn Balance.passes_with(self, line: Size, choice: Size) -> Bool {
@@ -228,7 +224,22 @@ fn Balance.passes_with(self, line: Size, choice: Size) -> Bool {
     chosen_records(@sale.lines, @choices, @chosen.with_item_at(line, choice)),
   )
 
-  @miss(@sums_with(line, choice)).broken == 0
+  @miss(@sums_with(line, choice), @profile.sale_equations).broken == 0
+}
+
+// Returns false if no combination was found with which the sale passes.
+fn Balance.find_passing(edit self) -> Bool {
+  claim if result { @is_balanced() }
+
+  equations = @profile.sale_equations
+  if @settle(equations) { return true }
+
+  // Roundings that nearly cancel make every single change look worse, so start again without them.
+  @choose_most_exact()
+  if @settle(equations) { return true }
+
+  // It may take several small changes to move a sum that an equation rounds.
+  @settle(equations.map(each => each.unrounded())) or @try_everything()
 }
 
 fn Balance.choose_most_exact(edit self) {
@@ -244,11 +255,11 @@ fn Balance.is_more_exact(self, line: Size, choice: Size) -> Bool {
 }
 
 // Returns false if it gets stuck before the sale passes.
-fn Balance.settle(edit self) -> Bool {
+fn Balance.settle(edit self, gauges: [Equation]) -> Bool {
   claim if result { @is_balanced() }
 
   while not @passes() {
-    if not @move_nearer() { return false }
+    if not @move_nearer(gauges) { return false }
   }
 
   true
@@ -256,7 +267,7 @@ fn Balance.settle(edit self) -> Bool {
 
 // Offers each line each of its choices, with the gentler ones of all lines first, until the sale
 // passes. Returns false if none was taken.
-fn Balance.move_nearer(edit self) -> Bool {
+fn Balance.move_nearer(edit self, gauges: [Equation]) -> Bool {
   var offers = List<(Intrusion, Size, Size)>()
   for line, choices in @choices {
     for at, choice in choices { offers.push((choice.intrusion, line, at)) }
@@ -264,10 +275,10 @@ fn Balance.move_nearer(edit self) -> Bool {
 
   offers.sort()
 
-  var miss = @miss(@sums), has_moved = false
+  var miss = @miss(@sums, gauges), has_moved = false
   for (_, line, choice) in offers {
     if miss.broken == 0 { break }
-    offered = @miss(@sums_with(line, choice))
+    offered = @miss(@sums_with(line, choice), gauges)
     order = offered.compare(miss)
 
     // An equation that rounds a sum may not notice one line's change, so a tie goes to the choice

@@ -61,6 +61,22 @@ pub fn Equation.gap(self, inputs: [Fraction]) -> Fraction? {
   (try @left.value(inputs)).minus(try @right.value(inputs)).abs()
 }
 
+// The same equation with nothing rounded outside its sums, so that its gap shows every change.
+pub fn Equation.unrounded(self) -> Equation {
+  Equation { ..self, left: @left.unrounded(), right: @right.unrounded() }
+}
+
+fn Expression.unrounded(self) -> Expression {
+  match self {
+    :constant(_) | :input(_) => self
+    :negated(inner) => :negated(inner.unrounded())
+    :abs(inner) => :abs(inner.unrounded())
+    :rounded(inner, _, _) => inner.unrounded()
+    :chain(first, rest) =>
+      :chain(first.unrounded(), rest.map(((operator, operand)) => (operator, operand.unrounded())))
+  }
+}
+
 // The value of each `sum(…)`. A row has a value for each of the summed names. Returns none if a
 // term divides by zero.
 pub fn Equation.sums(self, rows: [List<Fraction>]) -> List<Fraction>? {
