@@ -138,3 +138,12 @@ test "a split can reach a total that no permitted price does" {
     split,
   ]).starts_with("split")
 }
+
+test "an equation may round to fewer decimals than the amount's field has" {
+  whole = "gross = round(quantity * unit_price, 0)"
+  expect fitted("3 x 3.40 = 11", [no_repairs, `"max_surcharge": {"amount": 1}`], whole)
+    == "surcharge: 3 x 3.40 = 10.00"
+  expect fitted("1000 x 3.33 = 3334", [price_may_move, split], whole)
+    == "split: 600 x 3.33 = 1998.00, 400 x 3.34 = 1336.00"
+  expect fitted("1001 x 3.33 = 3337", [price_may_move, split], whole).starts_with("split")
+}
