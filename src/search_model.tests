@@ -135,8 +135,10 @@ pub fn Case.line(self) -> Line {
   )
 }
 
-fn Case.searched(self) -> Outcome {
-  match search.gentlest_plan(@profile(), @line()) else return :unfixable {
+fn Case.searched(self, amount_decimals: number.Decimals = 2) -> Outcome {
+  var profile = @profile()
+  profile.amount.decimals = amount_decimals
+  match search.gentlest_plan(profile, @line()) else return :unfixable {
     :split(split) => :split(if split.decimals == 2 { 10 } else { 1 })
     :whole(unit_price, gross) => {
       price = Int(unit_price / number.step(3))
@@ -180,5 +182,16 @@ test "the search finds the least intrusive repair that there is" {
   for _ in 0..40_000 {
     case = draw(edit rng)
     expect (case, case.searched()) == (case, case.model())
+  }
+}
+
+test "room for more decimals changes nothing, where the equation rounds to cents" {
+  set_time_limit(120s)
+  var rng = random.new(2)
+  for _ in 0..10_000 {
+    case = draw(edit rng)
+    amount_decimals = 3 + rng.below(13)
+    if case.rule is :tolerant { continue }
+    expect (case, case.searched(amount_decimals)) == (case, case.model())
   }
 }
