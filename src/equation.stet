@@ -77,6 +77,18 @@ fn Expression.unrounded(self) -> Expression {
   }
 }
 
+// Each count of decimals that the equation rounds something to, outside its sums.
+pub fn Equation.roundings(self) -> List<Decimals> { @left.roundings() + @right.roundings() }
+
+fn Expression.roundings(self) -> List<Decimals> {
+  match self {
+    :constant(_) | :input(_) => []
+    :negated(inner) | :abs(inner) => inner.roundings()
+    :rounded(inner, decimals, _) => inner.roundings() + [decimals]
+    :chain(first, rest) => first.roundings() + rest.flat_map(((_, operand)) => operand.roundings())
+  }
+}
+
 // The value of each `sum(…)`. A row has a value for each of the summed names. Returns none if a
 // term divides by zero.
 pub fn Equation.sums(self, rows: [List<Fraction>]) -> List<Fraction>? {

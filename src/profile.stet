@@ -45,6 +45,17 @@ pub fn Profile.longest_price(self) -> Field {
   Field { ..@unit_price, decimals: @repairs.max_price_decimals }
 }
 
+// The amount's field, and then that field cut to each shorter rounding in the record equations,
+// since a gross may only pass with that few decimals.
+pub fn Profile.gross_fields(self) -> List<Field> {
+  var fields: List<Field> = [@amount]
+  for decimals in @record_equations.flat_map(each => each.roundings()) {
+    if decimals < @amount.decimals { fields.push_unique(Field { ..@amount, decimals }) }
+  }
+
+  fields
+}
+
 pub spec fn Profile.can_hold(self, entry: Record) -> Bool {
   price = Field { whole_digits: @unit_price.whole_digits, decimals: @repairs.max_price_decimals }
   @quantity.can_hold(entry.quantity)

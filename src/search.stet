@@ -129,15 +129,16 @@ fn Search.split(self, price_decimals: Decimals) -> Plan? {
 
   prices = try @prices(price_decimals)
   if prices.first == prices.last { return none }
-  if not @is_in_reach(prices) { return none }
-  targets = @split_targets()
+  amounts = @profile.gross_fields().filter(amount => @is_in_reach(prices, amount))
 
   finest = if number.is_whole(@line.quantity) { 0 } else { @profile.quantity.decimals }
   for decimals in 0..=finest {
     parts =
       Grid.within(Field { ..@profile.quantity, decimals }, 1, @line.quantity - 1) else continue
-    for target in targets {
-      if @split_for(target, prices, parts) is some(plan) { return plan }
+    for amount in amounts {
+      for target in @split_targets(amount) {
+        if @split_for(target, prices, parts, amount) is some(plan) { return plan }
+      }
     }
   }
 
@@ -145,18 +146,18 @@ fn Search.split(self, price_decimals: Decimals) -> Plan? {
 }
 
 // Whether these prices can come near enough to the total, if each of two parts gains a cent.
-fn Search.is_in_reach(self, prices: Grid) -> Bool {
+fn Search.is_in_reach(self, prices: Grid, amount: Field) -> Bool {
   total = Fraction.of(@line.total)
-  slack = Fraction.of(2 * number.step(@profile.amount.decimals))
+  slack = Fraction.of(2 * number.step(amount.decimals))
   @price_for(total.plus(slack)).compare(Fraction.of(prices.first)) >= 0
     and @price_for(total.minus(slack)).compare(Fraction.of(prices.last)) <= 0
 }
 
 // The amounts that a split's exact products might add up to. Each part is rounded by itself, so the
 // total may only be reached from a little to one side: two truncated parts lose about a cent.
-fn Search.split_targets(self) -> List<Fraction> {
+fn Search.split_targets(self, amount: Field) -> List<Fraction> {
   total = Fraction.of(@line.total)
-  cent = number.step(@profile.amount.decimals)
+  cent = number.step(amount.decimals)
   var targets: List<Fraction> = [total]
   for offset in [Fraction.of(cent / 2), Fraction.of(cent)] {
     targets.push(total.plus(offset))
@@ -172,14 +173,14 @@ fn Search.split_targets(self) -> List<Fraction> {
 const split_reach = 30
 
 // Tries the splits whose exact products add up to about `target`.
-fn Search.split_for(self, target: Fraction, prices: Grid, parts: Grid) -> Plan? {
+fn Search.split_for(self, target: Fraction, prices: Grid, parts: Grid, amount: Field) -> Plan? {
   claim if result is some(plan) { plan.works(@profile, @line) }
 
   step = prices.step()
   low_price: Number = min(prices.snap(@price_for(target), :floor), prices.last - step)
   shortfall = target.minus(@product(low_price))
   exact_part = shortfall.divided_by(Fraction.of(step)) else panic("a step is never 0")
-  totals = try Grid.within(@profile.amount, 0, @line.total)
+  totals = try Grid.within(amount, 0, @line.total)
 
   for high_quantity in parts.around(exact_part, split_reach) {
     product = Fraction.of(high_quantity).times(Fraction.of(low_price + step))
@@ -193,11 +194,11 @@ fn Search.split_for(self, target: Fraction, prices: Grid, parts: Grid) -> Plan? 
 }
 
 // The grosses that need no more than a permitted discount or surcharge.
-fn Search.grosses(self) -> Grid? {
+fn Search.grosses(self, amount: Field) -> Grid? {
   total = @line.total
   lowest = total - @profile.repairs.max_surcharge.on(total)
   highest = total + @profile.repairs.max_discount.on(total)
-  Grid.within(@profile.amount, lowest, highest)
+  Grid.within(amount, lowest, highest)
 }
 
 fn Search.product(self, price: Number) -> Fraction {
@@ -208,14 +209,28 @@ fn Search.rounded_gross(self, rounding: Round) -> Plan? {
   claim if result is some(plan) { plan.works(@profile, @line) }
 
   price = @line.unit_price
-  @if_acceptable(:whole(price, (try @grosses()).snap(@product(price), rounding)))
+  @if_acceptable(:whole(price, (try @grosses(@profile.amount)).snap(@product(price), rounding)))
 }
 
 // The accepted gross at this price that leaves the smallest discount or surcharge.
 fn Search.adjusted_gross(self, price: Number) -> Number? {
   claim if result is some(gross) { Plan.whole(price, gross).works(@profile, @line) }
 
-  grosses = try @grosses()
+  total = @line.total
+  var best: Number? = none
+  for amount in @profile.gross_fields() {
+    gross = @nearest_gross(price, amount) else continue
+    if best is some(other) and (other - total).abs() <= (gross - total).abs() { continue }
+    best = gross
+  }
+
+  best
+}
+
+fn Search.nearest_gross(self, price: Number, amount: Field) -> Number? {
+  claim if result is some(gross) { Plan.whole(price, gross).works(@profile, @line) }
+
+  grosses = try @grosses(amount)
   grosses.nearest_accepted(
     Fraction.of(@line.total),
     @product(price),
