@@ -28,10 +28,12 @@ pub const rounded = "gross = round(quantity * unit_price, 2)"
 
 pub const truncated = "gross = truncate(quantity * unit_price, 2)"
 pub const within_a_cent = "abs(gross - quantity * unit_price) <= 0.01"
+pub const not_free = "unit_price > 0"
 
 pub const no_repairs = `"max_price_change": {}`
 pub const price_may_move = `"max_price_change": {"amount": 0.01, "percent": 1}`
 
+// `rule` may be several record equations, with `;` between them.
 pub fn profile_json(
   rule: Str = rounded,
   repairs: [Str] = [no_repairs],
@@ -44,7 +46,7 @@ pub fn profile_json(
         "unit_price": \{"whole_digits": 11, "decimals": 2},
         "amount": \{"whole_digits": 13, "decimals": 2}
       },
-      "record_equations": ["{rule}"],
+      "record_equations": [{rule.split(';').map(each => json.quote(each.trim())).join(", ")}],
       "sale_equations": [{sale_rules.map(each => json.quote(each)).join(", ")}],
       "repairs": \{{repairs.join(", ")}}
     }

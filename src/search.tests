@@ -147,3 +147,9 @@ test "an equation may round to fewer decimals than the amount's field has" {
     == "split: 600 x 3.33 = 1998.00, 400 x 3.34 = 1336.00"
   expect fitted("1001 x 3.33 = 3337", [price_may_move, split], whole).starts_with("split")
 }
+
+test "a free item gets a price, if an equation forbids a price of 0" {
+  rule = "{rounded}; {samples.not_free}"
+  expect fitted("0.2 x 0 = 0", [price_may_move], rule) == "price: 0.2 x 0.01 = 0.00"
+  expect fitted("3 x 0 = 0", [price_may_move, discount], rule) == "discount: 3 x 0.01 = 0.03"
+}
