@@ -39,6 +39,7 @@ pub data Case {
   may_split: Bool,
   max_discount: Int,
   max_surcharge: Int,
+  may_be_free: Bool = true,
 }
 
 // What matters about a repair. Two that are equally intrusive have the same outcome.
@@ -52,8 +53,10 @@ type Outcome =
 fn Case.prices(self, step: Int) -> List<Int> {
   List
     .filled_by(2 * @max_change + 1, at => @price - @max_change + at)
-    .filter(each => each >= 0 and each % step == 0)
+    .filter(each => @is_allowed(each) and each % step == 0)
 }
+
+fn Case.is_allowed(self, price: Int) -> Bool { price > 0 or (price == 0 and @may_be_free) }
 
 fn Case.passes(self, price: Int) -> Bool { @rule.grosses(@quantity * price).has(@total) }
 
@@ -91,7 +94,7 @@ pub fn Case.rounded_grosses(self) -> List<Int> {
 
 fn Case.model(self) -> Outcome {
   steps: List<Int> = if @has_extra_digit { [10, 1] } else { [10] }
-  is_printable = steps.any(step => @price % step == 0)
+  is_printable = @is_allowed(@price) and steps.any(step => @price % step == 0)
   if is_printable and @passes(@price) { return :price(step_of(@price), 0) }
   for step in steps {
     changes = @prices(step).filter(each => @passes(each)).map(each => (each - @price).abs())
@@ -124,7 +127,8 @@ pub fn Case.profile(self, sale_rules: [Str] = []) -> Profile {
     "\"max_discount\": \{\"amount\": {decimal.text(@max_discount, 2)}}",
     "\"max_surcharge\": \{\"amount\": {decimal.text(@max_surcharge, 2)}}",
   ]
-  var profile = samples.profile_of(@rule.source, repairs.map(each => each[..]), sale_rules)
+  rule = if @may_be_free { "{@rule.source}" } else { "{@rule.source}; {samples.not_free}" }
+  var profile = samples.profile_of(rule, repairs.map(each => each[..]), sale_rules)
   profile.quantity.decimals = 1
   profile
 }
@@ -193,5 +197,20 @@ test "room for more decimals changes nothing, where the equation rounds to cents
     amount_decimals = 3 + rng.below(13)
     if case.rule is :tolerant { continue }
     expect (case, case.searched(amount_decimals)) == (case, case.model())
+  }
+}
+
+test "a line that's free or nearly so gets its least intrusive repair, if no price may be 0" {
+  set_time_limit(120s)
+  var rng = random.new(3)
+  for _ in 0..10_000 {
+    case = Case {
+      ..draw(edit rng),
+      price: rng.below(2) * rng.below(30),
+      total: rng.below(2) * rng.below(4),
+      may_be_free: false,
+    }
+
+    expect (case, case.searched()) == (case, case.model())
   }
 }
