@@ -44,7 +44,8 @@ pub fn Grid.nearest_accepted(
   var refused = @snap(wanted, :half_up)
   if accepts(refused) { return refused }
 
-  var accepted = try @neighbors(exact).first_where(value => accepts(value))
+  // An equation such as `unit_price > 0` may refuse `exact` itself, and accept the next value.
+  var accepted = try @around(exact, 1).first_where(value => accepts(value))
   step = @step()
   while (refused - accepted).abs() > step {
     middle: Number = accepted + (refused - accepted) / step / 2 * step

@@ -123,11 +123,21 @@ fn Search.price_near(self, wanted: Fraction, decimals: Decimals) -> Plan? {
   :whole(price, @line.total)
 }
 
-// Tries whole units first, and then ever finer parts of the quantity.
-fn Search.split(self, price_decimals: Decimals) -> Plan? {
+fn Search.split(self, decimals: Decimals) -> Plan? {
   claim if result is some(plan) { plan.works(@profile, @line) }
 
-  prices = try @prices(price_decimals)
+  prices = try @prices(decimals)
+  if @split_within(prices) is some(plan) { return plan }
+
+  // The lower price may have been 0, which an equation may refuse.
+  if prices.first > 0 { return none }
+  @split_within(try Grid.within(Field { ..@profile.unit_price, decimals }, 1, prices.last))
+}
+
+// Tries whole units first, and then ever finer parts of the quantity.
+fn Search.split_within(self, prices: Grid) -> Plan? {
+  claim if result is some(plan) { plan.works(@profile, @line) }
+
   if prices.first == prices.last { return none }
   amounts = @profile.gross_fields().filter(amount => @is_in_reach(prices, amount))
 
@@ -154,12 +164,12 @@ fn Search.is_in_reach(self, prices: Grid, amount: Field) -> Bool {
 }
 
 // The amounts that a split's exact products might add up to. Each part is rounded by itself, so the
-// total may only be reached from a little to one side: two truncated parts lose about a cent.
+// total may only be reached from a little to one side: two truncated parts lose up to two cents.
 fn Search.split_targets(self, amount: Field) -> List<Fraction> {
   total = Fraction.of(@line.total)
   cent = number.step(amount.decimals)
   var targets: List<Fraction> = [total]
-  for offset in [Fraction.of(cent / 2), Fraction.of(cent)] {
+  for offset in [Fraction.of(cent / 2), Fraction.of(cent), Fraction.of(2 * cent)] {
     targets.push(total.plus(offset))
     targets.push(total.minus(offset))
   }
@@ -244,8 +254,16 @@ fn Search.adjustments(self, decimals: Decimals) -> List<Plan> {
   claim every plan in result { plan.works(@profile, @line) }
 
   prices = @prices(decimals) else return []
-  options = prices.neighbors(@exact_price())
-    .filter_map(price => @adjusted_gross(price).map(gross => (price, gross)))
+  found = @adjustments_at(prices.neighbors(@exact_price()))
+
+  // Both neighbors may be the exact price, and an equation such as `unit_price > 0` may refuse it.
+  if found.is_empty() { @adjustments_at(prices.around(@exact_price(), 1)) } else { found }
+}
+
+fn Search.adjustments_at(self, prices: [Number]) -> List<Plan> {
+  claim every plan in result { plan.works(@profile, @line) }
+
+  options = prices.filter_map(price => @adjusted_gross(price).map(gross => (price, gross)))
   options
     .sorted_by(((price, gross)) => ((gross - @line.total).abs(), (price - @line.unit_price).abs()))
     .map(((price, gross)) => Plan.whole(price, gross))
