@@ -216,6 +216,12 @@ def audit_large_runs():
         print(f"{name}: {dict(counts)} in {seconds:.1f} s")
         assert counts["unfixable"] == 0
 
+    # Every line brings its own denominator to this sum, and no choice of repairs can pass.
+    hopeless = {**profile, "sale_equations": ["sum(gross / quantity) < 0"]}
+    counts, seconds = run(hopeless, [draw_sale(0, fields, 990, 2)])
+    print(f"a hopeless sum of 990 quotients: {seconds:.1f} s")
+    assert counts["unfixable"] == 1 and seconds < 6
+
 
 audit_random_profiles()
 audit_large_runs()
