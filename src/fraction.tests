@@ -32,3 +32,15 @@ test "a long sum of products stays small" {
   for _ in 0..1_000 { sum = sum.plus(of("1.5").times(of("0.2"))) }
   expect sum.matches("300") and sum.denominator.magnitude.bit_length() < 200
 }
+
+test "a sum's denominator is no larger than it has to be" (divisors: List<u8>) {
+  var sum = of("0"), common = sum.denominator.magnitude
+  for divisor in divisors {
+    term = of("1").divided_by(of("{divisor}.5")) else panic("it isn't 0")
+    sum = sum.plus(term)
+
+    size = term.denominator.magnitude
+    common = (common.mul(size).div_rem(common.gcd(size)) else panic("it isn't 0")).quotient
+    expect sum.denominator.magnitude == common
+  }
+}
