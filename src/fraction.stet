@@ -44,16 +44,34 @@ pub fn Fraction.plus(self, other: Fraction) -> Fraction {
     )
   }
 
-  // Without this, a long sum's denominator would grow with every term.
-  if @denominator.div_rem_floor(other.denominator) is some(scale) and scale.remainder.is_zero() {
-    numerator = @numerator.add(other.numerator.mul(scale.quotient))
-    return Fraction { numerator, denominator: copy @denominator }
-  }
-
+  (own_scale, other_scale) = common_scales(@denominator, other.denominator)
   Fraction {
-    numerator: @numerator.mul(other.denominator).add(other.numerator.mul(@denominator)),
-    denominator: @denominator.mul(other.denominator),
+    numerator: @numerator.mul(own_scale).add(other.numerator.mul(other_scale)),
+    denominator: @denominator.mul(own_scale),
   }
+}
+
+// What takes each of two denominators to their least common multiple. With their product instead,
+// a long sum's denominator would grow with every term.
+fn common_scales(a: Integer, b: Integer) -> (Integer, Integer) {
+  proved require a.value() > 0, b.value() > 0
+
+  claim result.0.value() > 0 and a.value() * result.0.value() == b.value() * result.1.value()
+
+  division = a.div_rem_floor(b) else panic("a denominator is never 0")
+  if division.remainder.is_zero() { return (Integer.from_int(1), division.quotient) }
+
+  divisor = b.magnitude.gcd(division.remainder.magnitude).to_integer()
+  (exact_quotient(b, divisor), exact_quotient(a, divisor))
+}
+
+// The library's gcd isn't proved, so this checks it.
+fn exact_quotient(value: Integer, divisor: Integer) -> Integer {
+  claim value.value() == result.value() * divisor.value()
+
+  division = value.div_rem_floor(divisor) else panic("a common divisor is never 0")
+  if not division.remainder.is_zero() { panic("a common divisor leaves no remainder") }
+  division.quotient
 }
 
 pub fn Fraction.minus(self, other: Fraction) -> Fraction {
