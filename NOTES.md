@@ -7,6 +7,14 @@ SPEC.md is a short brief. These are the answers that the program assumes, for th
   paid, the sale is reported, since nothing says which tax category the difference belongs to.
 - **May value move between two lines of one tax category?** We assume not. Each line keeps its own
   total and its own quantity, which is stricter than the brief asks.
+- **Is a tax category's value its total, after discounts and surcharges?** We assume so. If tax is
+  charged on `gross`, an adjustment changes the taxed value, and under `paid = sum(gross)` a discount
+  in one category can cancel a surcharge in another. The profile then has to forbid adjustments.
+- **Are several changed prices gentler than one discount?** We assume so, from the brief's order. The
+  alternative is to touch the fewest lines.
+- **May a line be priced away from its exact price, just to pass a sale equation?** We assume not.
+  Under `paid = round(sum(quantity * unit_price), 2)` with prices in cents, 1 at 1.52 for 1.52 and 5 at
+  1.51 for 7.56 are reported, though the first at 1.53 less 0.01 would make up for the second.
 - **How far may a repair go?** The brief gives no limit, and without one a mistyped total would be
   "repaired" into a wrong price. So the profile has to say.
 - **Do sales arrive with discounts of their own, or as refunds?** We assume not. A sale with an
@@ -18,7 +26,8 @@ SPEC.md is a short brief. These are the answers that the program assumes, for th
 3. No value moves from one tax category to another.
 4. Every record fits the profile's fields and passes its equations, using only the printed digits.
 5. Only the repairs that the profile permits are used, and only as far as it permits.
-6. No line gets a more intrusive repair when a gentler one was found that works.
+6. No line gets a more intrusive repair when a gentler one was found that works. Nor does a sale get
+   a split or an adjustment where it was found to pass with an earlier kind of repair.
 7. No sale goes missing: each is either printed whole or reported.
 
 ## Other rules

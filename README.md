@@ -59,10 +59,12 @@ Each line gets the first of these that's permitted and passes.
 3. A split, with the fewest decimals in its prices and then in its quantities.
 4. The smallest discount or surcharge at the listed price, or else at a price next to the exact one.
 
-If those together break a sale equation, lines get other repairs until it passes. Where the repairs
-that were found make up to 1,000 combinations, none is overlooked. With more, that search doesn't try
-everything, and nor does the one for splits. All of them assume that `gross` is about
-`quantity * unit_price`. So "unfixable" means that no repair was found, not that none exists.
+If those together break a sale equation, lines get other repairs until it passes: other prices if
+that's enough, then splits too, and finally discounts and surcharges. Each line offers only a few
+repairs, near its listed or its exact price. Where those make up to 1,000 combinations, none is
+overlooked. With more, that search doesn't try everything, and nor does the one for splits. All of
+them assume that `gross` is `quantity * unit_price`, rounded to some decimals or within a tolerance.
+So "unfixable" means that no repair was found, not that none exists.
 
 ## How sure this is
 **Proved** of every invoice, from the sale and the profile as they were read to the bytes that are
@@ -70,7 +72,8 @@ written:
 - The records' totals add up to the amount paid. Each line keeps its own quantity, total, item and
   tax category, so nothing moves between items or categories.
 - Every record equation and sale equation, as it was parsed, is true in exact rational numbers.
-  src/meaning.stet says what an equation means, and the evaluator is proved to agree.
+  src/meaning.stet says what an equation means, and the evaluator is proved to agree. It uses the
+  library's unproved gcd, whose answer is checked on every call.
 - Each line's records are the repair that they're labeled with. Prices, discounts and surcharges stay
   within their limits. A split is one that the profile permits, is between adjacent prices, and cuts
   a whole quantity only into whole ones.
@@ -87,12 +90,14 @@ These hold because a last check refuses any other invoice. Three more things are
 - Reading sales and profiles, and parsing equations. One test parses generated equations whose values
   it knows, and test/audit.py checks the built program's output with separate arithmetic.
 - That a repair is found at all, and that it's the gentlest. The search for one line is compared with
-  trying every repair on 40,000 small lines. Under sale equations, 6,000 sales of up to four lines are
-  compared with every combination of the repairs that were found. For longer sales, the test is only
-  that no line could be gentler by itself.
+  trying every repair on over 50,000 small lines. Under sale equations, 6,000 sales of up to four lines
+  are compared with every combination of the repairs that were found, and 6,000 more with rounding
+  each line up or down. For longer sales, the tests are only that no line could be gentler by itself,
+  and that small quantities under a rounded sum are fitted by their prices alone.
 - That invoices keep their order, what reports say, and the exit codes.
 - That a panic while reading or fitting a sale is reported, and the batch goes on. The search isn't
   proved to be free of panics, or to end.
 
 100,000 sales of three lines take about 3 seconds. A long sale that can't pass a sale equation is
-slower: 0.1 seconds for 990 lines, or 15 to 20 if the equation sums a quotient.
+slower: 0.1 seconds for 990 lines, or about 1 if the equation sums a quotient. That last case grows
+with at least the square of the lines.
