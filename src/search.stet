@@ -51,7 +51,10 @@ pub fn gentlest_plan(profile: Profile, line: Line) -> Plan? {
   claim if Plan.as_listed(line).works(profile, line) { result == some(Plan.as_listed(line)) }
 
   search = Search { profile, line }
-  for attempt in attempts(profile) {
+  for at, attempt in attempts(profile) {
+    // A line that passes as it was listed gets no further than the first attempt.
+    invariant at == 0 or not Plan.as_listed(line).works(profile, line)
+
     if search.run(attempt) is some(plan) { return plan }
   }
 
