@@ -1,40 +1,45 @@
 # Notes
 
 ## Open questions
-SPEC.md is a short brief. These are the answers that the program assumes, for the owner to confirm.
-
-- **Does every line come with its own total?** We assume so. If the lines don't add up to the amount
-  paid, the sale is reported, since nothing says which tax category the difference belongs to.
-- **May value move between two lines of one tax category?** We assume not. Each line keeps its own
-  total and its own quantity, which is stricter than the brief asks.
-- **Is a tax category's value its total, after discounts and surcharges?** We assume so. If tax is
-  charged on `gross`, an adjustment changes the taxed value, and under `paid = sum(gross)` a discount
-  in one category can cancel a surcharge in another. The profile then has to forbid adjustments.
-- **Are several changed prices gentler than one discount?** We assume so, from the brief's order. The
-  alternative is to touch the fewest lines.
-- **May a line be priced away from its exact price, just to pass a sale equation?** We assume not.
-  Under `paid = round(sum(quantity * unit_price), 2)` with prices in cents, 1 at 1.52 for 1.52 and 5 at
-  1.51 for 7.56 are reported, though the first at 1.53 less 0.01 would make up for the second.
-- **How far may a repair go?** The brief gives no limit, and without one a mistyped total would be
-  "repaired" into a wrong price. So the profile has to say.
-- **Do sales arrive with discounts of their own, or as refunds?** We assume not. A sale with an
-  unknown key or a negative number is reported, and is never fitted with that part left out.
+None.
 
 ## Rules that must always hold
-1. The invoice charges exactly what the customer paid.
+1. The invoice charges exactly what the customer paid. Its given discounts add up to exactly the sale's
+   discounts and coupon, and its freight to exactly the sale's freight.
 2. The customer gets exactly the quantity that was sold, of every item.
-3. No value moves from one tax category to another.
+3. No repair moves value between lines, or between tax categories. A category's value is its records'
+   total, not their gross. Its share of the coupon, and of the freight, is less than a cent from its
+   exact proportion, whatever repairs are made. A cent is the amount field's smallest step.
 4. Every record fits the profile's fields and passes its equations, using only the printed digits.
+   No amount is negative.
 5. Only the repairs that the profile permits are used, and only as far as it permits.
 6. No line gets a more intrusive repair when a gentler one was found that works. Nor does a sale get
    a split or an adjustment where it was found to pass with an earlier kind of repair.
 7. No sale goes missing: each is either printed whole or reported.
 
 ## Other rules
+- Every line comes with its own total, which has its own discount taken off, and no coupon or freight.
+- A sale is reported unless the amount paid is its lines' totals, less the coupon, plus the freight. So
+  is one whose coupon exceeds those totals, or that has freight above 0 when every total is 0.
+- The coupon and the freight are each shared by the supplied totals, between tax categories and then
+  between each one's lines. Shares are rounded down, and leftover cents go to the largest remainders.
+  A tie goes to the first in the sale. A category stands where its first line does, even a free one.
+- A line's given discount is its own plus its share of the coupon. A split shares that, and the line's
+  freight, by its records' gross, with the same rounding.
+- Given amounts aren't repairs, and no repair changes them. Repairs aim at a gross of the supplied total
+  plus the line's own discount, and an adjustment's percent limit is of the supplied total.
+- A gross that's too long for its field may still be split or given a surcharge. If it has more than 18
+  whole digits, which no number may, the sale is reported.
+- The profile says how far a repair may go.
+- Several changed prices are gentler than one discount.
+- A line needn't be priced away from its exact price for a sale equation, and the search needn't be wider.
+- Refunds are reported, like any sale with a negative number or an unknown key. Such a sale is never
+  fitted with that part left out.
 - A whole quantity is only split into whole quantities, even if it's written as `3.000`, since it may
   count things that can't be cut.
-- A line becomes at most two records, with the lower price first, and a split has no adjustment.
-- A quantity or a total that doesn't fit its field is never rounded. The sale is reported.
+- A line becomes at most two records, with the lower price first, and a split gets no adjustment as a
+  repair.
+- A quantity, a total or a given amount that doesn't fit its field is never rounded. The sale is reported.
 - A quantity has to be more than 0. A price or a total may be 0, unless an equation forbids it.
 - Text is never altered. A sale that isn't UTF-8, or has an escape for half a character, is reported.
 - A report names the first problem in a sale, and there may be more.
