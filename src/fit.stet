@@ -4,7 +4,7 @@ import ./invoice { Invoice }
 import ./number { Number }
 import ./plan { Plan, work_together, written_up_to }
 import ./profile { Field, Profile }
-import ./record { Record }
+import ./record { Record, Target }
 import ./sale { Line, Sale }
 import ./search
 
@@ -100,9 +100,10 @@ fn fit_line(profile: Profile, line: Line) -> Plan {
 // Says what's wrong with the line as it was listed.
 fn fault(profile: Profile, line: Line) -> Text {
   price = number.text(line.unit_price, profile.unit_price.decimals)
-  broken = profile.broken_equation(
-    Record.new(line.quantity, line.unit_price, line.total, line.total)
-  ) else return "the price, {price}, doesn't fit its field"
+  broken = profile.broken_equation(Record.new(line.quantity, line.unit_price, line.total, Target {
+    gross: line.total,
+  })) else return "the price, {price}, doesn't fit its field"
+
   total = number.text(line.total, profile.amount.decimals)
   "{number.text(line.quantity)} at {price} for {total} breaks `{broken.source}`"
 }

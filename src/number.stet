@@ -7,7 +7,7 @@ pub const max_whole_digits = 18
 pub const max_decimals = 15
 
 pub const one: i128 = 1_000_000_000_000_000
-const limit: i128 = 1_000_000_000_000_000_000 * one
+pub const limit: i128 = 1_000_000_000_000_000_000 * one
 
 // An exact decimal, as a count of 10^-15. Every field has the same scale, so numbers add and
 // compare as they are. A Decimal's 18 digits couldn't hold an NF-e price, which has up to 21.

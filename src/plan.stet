@@ -2,7 +2,7 @@
 // quantity and total, so the search for a plan can't get those wrong.
 import ./number { Decimals, Number }
 import ./profile { Profile }
-import ./record { Record }
+import ./record { Record, Target }
 import ./repairs { is_part_of }
 import ./sale { Line, Sale }
 
@@ -21,13 +21,19 @@ pub fn Plan.records(self, line: Line) -> List<Record> {
   claim result == @written(line)
 
   match self {
-    :whole(unit_price, gross) => [Record.new(line.quantity, unit_price, gross, line.total)]
+    :whole(unit_price, gross) => [
+      Record.new(line.quantity, unit_price, gross, Target { gross: line.total }),
+    ]
     :split(split) => {
       low_total = line.total - split.high_total
       high_price = split.low_price + number.step(split.decimals)
       [
-        Record.new(line.quantity - split.high_quantity, split.low_price, low_total, low_total),
-        Record.new(split.high_quantity, high_price, split.high_total, split.high_total),
+        Record.new(line.quantity - split.high_quantity, split.low_price, low_total, Target {
+          gross: low_total,
+        }),
+        Record.new(split.high_quantity, high_price, split.high_total, Target {
+          gross: split.high_total,
+        }),
       ]
     }
   }
@@ -36,14 +42,18 @@ pub fn Plan.records(self, line: Line) -> List<Record> {
 // The same, for claims, which need a value even for a split that takes more than the line has.
 pub spec fn Plan.written(self, line: Line) -> [Record] {
   match self {
-    :whole(unit_price, gross) => [Record.new(line.quantity, unit_price, gross, line.total)]
+    :whole(unit_price, gross) => [
+      Record.new(line.quantity, unit_price, gross, Target { gross: line.total }),
+    ]
     :split(split) => {
       low_quantity = Number.of(line.quantity - split.high_quantity) else return []
       low_total = Number.of(line.total - split.high_total) else return []
       high_price = Number.of(split.low_price + number.step(split.decimals)) else return []
       [
-        Record.new(low_quantity, split.low_price, low_total, low_total),
-        Record.new(split.high_quantity, high_price, split.high_total, split.high_total),
+        Record.new(low_quantity, split.low_price, low_total, Target { gross: low_total }),
+        Record.new(split.high_quantity, high_price, split.high_total, Target {
+          gross: split.high_total,
+        }),
       ]
     }
   }

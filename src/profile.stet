@@ -63,6 +63,8 @@ pub spec fn Profile.can_hold(self, entry: Record) -> Bool {
     and @amount.can_hold(entry.gross)
     and @amount.can_hold(entry.discount)
     and @amount.can_hold(entry.surcharge)
+    and @amount.can_hold(entry.given_discount)
+    and @amount.can_hold(entry.freight)
     and @amount.can_hold(entry.total)
 }
 
@@ -74,6 +76,8 @@ pub fn Profile.fits(self, entry: Record) -> Bool {
     and @amount.fits(entry.gross)
     and @amount.fits(entry.discount)
     and @amount.fits(entry.surcharge)
+    and @amount.fits(entry.given_discount)
+    and @amount.fits(entry.freight)
     and @amount.fits(entry.total)
 }
 

@@ -1,3 +1,5 @@
+import ./samples { number_of }
+
 const sample = `
   {
     "fields": {
@@ -12,7 +14,8 @@ const sample = `
 
 fn accepts(quantity: Str, price: Str, gross: Str, total: Str) -> Bool {
   values = [quantity, price, gross, total].map(each => number.read(each) else panic("not a number"))
-  read(sample).accepts(Record.new(values[0], values[1], values[2], values[3]))
+  read(sample)
+    .accepts(Record.new(values[0], values[1], values[2], record.Target { gross: values[3] }))
 }
 
 fn complaint(from: Str, to: Str) -> Text {
@@ -58,4 +61,32 @@ test "a limit is an amount plus a percentage" {
 test "the profile has to say how far a price may move" {
   expect complaint(`"max_price_change": {"amount": "0.01", "percent": 1.5}`, "")
     == "repairs.max_price_change: is needed"
+}
+
+// Two at 5 that should come to `due`, with a given discount of 1 and freight of 3.
+fn with_given_amounts(due: Str) -> Record {
+  target = record.Target {
+    gross: number_of(due),
+    given_discount: number_of("1"),
+    freight: number_of("3"),
+  }
+
+  Record.new(number_of("2"), number_of("5"), number_of("10"), target)
+}
+
+test "a record equation sees the given amounts, and the whole discount" {
+  given = "given_discount = 1; freight = 3"
+  expect samples.profile_of("{given}; discount = 1.10; surcharge = 0; total = 11.90")
+    .accepts(with_given_amounts("9.90"))
+  expect samples.profile_of("{given}; discount = 1; surcharge = 0.10; total = 12.10")
+    .accepts(with_given_amounts("10.10"))
+  expect not samples.profile_of(each("given_discount = 0", "freight = 0"))
+    .accepts(with_given_amounts("10"))
+}
+
+test "a sale equation can sum the given amounts" {
+  profile = samples.profile_of(sale_rules: ["sum(given_discount) = 2", "sum(freight) = 6"])
+  entry = with_given_amounts("10")
+  expect profile.broken_sale_equation(0, [entry, entry]) is none
+  expect profile.broken_sale_equation(0, [entry]) is not none
 }

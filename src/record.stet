@@ -3,22 +3,43 @@ import ./fraction { Fraction }
 import ./number { Number }
 import ./ratio { Ratio }
 
+// What a record has to come to. A repair may miss the gross, but never changes the given amounts.
+pub data Target { gross: Number, given_discount: Number = 0, freight: Number = 0 }
+  where given_discount <= gross and gross - given_discount + freight < number.limit
+
+// Returns none if no Target has these amounts.
+pub spec fn target_of(gross: Int, given_discount: Int, freight: Int) -> Target? {
+  if not (0 <= given_discount <= gross < number.limit) { return none }
+  if freight < 0 or gross - given_discount + freight >= number.limit { return none }
+  Target { gross, given_discount, freight }
+}
+
 pub type Record {
   pub readonly quantity: Number,
   pub readonly unit_price: Number,
-  pub readonly gross: Number,  // what the record says that quantity times price comes to
-  pub readonly discount: Number,
+  pub readonly gross: Number,     // what the record says that quantity times price comes to
+  pub readonly discount: Number,  // the given one plus any repair's
   pub readonly surcharge: Number,
+  pub readonly given_discount: Number,
+  pub readonly freight: Number,
   pub readonly total: Number,  // what the customer paid for it
 }
-  claim @total == @gross - @discount + @surcharge
-  claim @discount == 0 or @surcharge == 0
+  claim @total == @gross - @discount + @surcharge + @freight
+  claim @discount >= @given_discount
+  claim @discount == @given_discount or @surcharge == 0
 
-// Any difference between `gross` and `total` becomes an explicit discount or surcharge.
-pub fn Record.new(quantity: Number, unit_price: Number, gross: Number, total: Number) -> Record {
-  discount = max(gross - total, 0)
-  surcharge = max(total - gross, 0)
-  Record { quantity, unit_price, gross, discount, surcharge, total }
+// Any difference between `gross` and the target's becomes an explicit discount or surcharge.
+pub fn Record.new(quantity: Number, unit_price: Number, gross: Number, target: Target) -> Record {
+  Record {
+    quantity,
+    unit_price,
+    gross,
+    discount: target.given_discount + max(gross - target.gross, 0),
+    surcharge: max(target.gross - gross, 0),
+    given_discount: target.given_discount,
+    freight: target.freight,
+    total: target.gross - target.given_discount + target.freight,
+  }
 }
 
 pub fn Record.rounding_error(self) -> Fraction {
@@ -26,8 +47,8 @@ pub fn Record.rounding_error(self) -> Fraction {
 }
 
 // The names that an equation can use, in the order of `inputs`.
-pub const input_names: [Str; 6] = [
-  "quantity", "unit_price", "gross", "discount", "surcharge", "total",
+pub const input_names: [Str; 8] = [
+  "quantity", "unit_price", "gross", "discount", "surcharge", "given_discount", "freight", "total",
 ]
 
 // What each of those names stands for.
@@ -42,6 +63,8 @@ spec fn Record.named(self, name: Str) -> Int {
     "gross" => @gross
     "discount" => @discount
     "surcharge" => @surcharge
+    "given_discount" => @given_discount
+    "freight" => @freight
     "total" => @total
     else => 0
   }
@@ -50,5 +73,7 @@ spec fn Record.named(self, name: Str) -> Int {
 pub fn Record.inputs(self) -> List<Fraction> {
   claim fraction.exact_list(result) == @values()
 
-  [@quantity, @unit_price, @gross, @discount, @surcharge, @total].map(value => Fraction.of(value))
+  [@quantity, @unit_price, @gross, @discount, @surcharge, @given_discount, @freight, @total].map(
+    value => Fraction.of(value)
+  )
 }
