@@ -1,4 +1,5 @@
 // Divides an amount in proportion to some weights, by the largest remainder method.
+import big { Integer }
 import ./number { Decimals, Number }
 
 // A weight may be a sum of Numbers, and so too large for one.
@@ -38,3 +39,22 @@ fn divided(cents: Number, weight: Weight, whole: i128) -> (i128, i128) {
   // The products may not fit in an i128, but their difference does.
   (quotient, cents *% weight -% quotient *% whole)
 }
+
+// Between two shares, the method rounds the first to the nearest cent, and half a cent upward.
+pub spec fn is_nearest(shares: [Number; 2], weights: [Number; 2], decimals: Decimals) -> Bool {
+  amount = shares[0] + shares[1]
+  whole = weights[0] + weights[1]
+  cent = number.step(decimals)
+  amount == 0 or -cent * whole < 2 * (shares[0] * whole - amount * weights[0]) <= cent * whole
+}
+
+pub fn is_fair_pair(shares: [Number; 2], weights: [Number; 2], decimals: Decimals) -> Bool {
+  claim result == is_nearest(shares, weights, decimals)
+
+  if shares == [0, 0] { return true }
+  excess = product(2 * shares[0], weights[1]).sub(product(2 * shares[1], weights[0]))
+  bound = product(number.step(decimals), weights[0] + weights[1])
+  bound.neg().compare(excess) < 0 and excess.compare(bound) <= 0
+}
+
+fn product(a: i128, b: i128) -> Integer { Integer.from_i128(a).mul(Integer.from_i128(b)) }

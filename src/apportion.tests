@@ -41,3 +41,11 @@ test "the shares are those of handing each cent to whoever is owed the most" (
   expect shares("{cents}", weights.map(weight => Weight(weight)), 0)
     == model.map(share => "{share}").join(" ")
 }
+
+test "the only fair pair is the one that the method gives" {
+  (amount, weights) = (each(0..6), [each(0..4), each(1..4)])
+  first = each(0..=amount)
+  pair: [Number; 2] = [first, amount - first]
+  expect is_fair_pair(pair, [weights[0], weights[1]], 15)
+    == (by_weight(amount, [weights[0], weights[1]], 15) == pair[..])
+}

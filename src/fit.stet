@@ -4,7 +4,7 @@ import ./invoice { Invoice }
 import ./number { Number }
 import ./plan { Plan, work_together, written_up_to }
 import ./profile { Field, Profile }
-import ./record { Record, Target }
+import ./record { Record }
 import ./sale { Line, Sale }
 import ./search
 
@@ -53,7 +53,9 @@ pub fn fit(profile: Profile, sale: Sale) -> Invoice fails Unfixable {
 
 // This doesn't call `Plan.as_listed`, since a slip there would then change the claim too.
 spec fn as_listed(sale: Sale) -> [Plan] {
-  sale.lines.map(line => Plan.whole(line.unit_price, line.total))
+  sale.lines.map(
+    line => Plan.whole(line.unit_price, Number.of(line.total + line.own_discount()) else 0)
+  )
 }
 
 spec fn passes_as_listed(profile: Profile, sale: Sale) -> Bool {
@@ -93,6 +95,11 @@ fn fit_line(profile: Profile, line: Line) -> Plan {
 
   check_field("the quantity", line.quantity, profile.quantity)
   check_field("the total", line.total, profile.amount)
+  check_field("the discount", line.own_discount(), profile.amount)
+  if Number.of(line.gross()) is none {
+    fail Unfixable { reason: "the total and the discount add up to more than any field holds" }
+  }
+
   search.gentlest_plan(profile, line)
     else fail Unfixable { reason: "{fault(profile, line)}, and no permitted repair was found" }
 }
@@ -100,10 +107,11 @@ fn fit_line(profile: Profile, line: Line) -> Plan {
 // Says what's wrong with the line as it was listed.
 fn fault(profile: Profile, line: Line) -> Text {
   price = number.text(line.unit_price, profile.unit_price.decimals)
-  broken = profile.broken_equation(Record.new(line.quantity, line.unit_price, line.total, Target {
-    gross: line.total,
-  })) else return "the price, {price}, doesn't fit its field"
+  var gross = number.text(line.gross(), profile.amount.decimals)
+  if line.own_discount() > 0 { gross.add(" before its discount") }
+  if not profile.amount.fits(line.gross()) { return "the gross, {gross}, doesn't fit its field" }
 
-  total = number.text(line.total, profile.amount.decimals)
-  "{number.text(line.quantity)} at {price} for {total} breaks `{broken.source}`"
+  listed = Record.new(line.quantity, line.unit_price, line.gross(), line.target())
+  broken = profile.broken_equation(listed) else return "the price, {price}, doesn't fit its field"
+  "{number.text(line.quantity)} at {price} for {gross} breaks `{broken.source}`"
 }

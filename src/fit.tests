@@ -35,6 +35,24 @@ test "a broken sale equation is named" {
     .starts_with("its records break `sum(1) <= 1`")
 }
 
+test "a report about a line with a discount says what's wrong" {
+  expect reason(profile_of(), sale_of(["1 x 2 - 0.995 = 1"]))
+    == "line 1 (item): the discount, 0.995, doesn't fit in 13 whole digits and 2 decimals"
+  expect reason(profile_of(), sale_of(["1 x 3 - 1 = 1"]))
+    .starts_with("line 1 (item): 1 at 3.00 for 2.00 before its discount breaks `gross = ")
+  expect reason(profile_of(), sale_of(["1e7 x 1e6 - 5e12 = 5e12"]))
+    .starts_with("line 1 (item): the gross, 10000000000000.00 before its discount, doesn't fit")
+
+  widest = Profile { ..profile_of(), amount: Field { whole_digits: 18, decimals: 2 } }
+  expect reason(widest, sale_of(["1e9 x 1e9 - 5e17 = 5e17"]))
+    == "line 1 (item): the total and the discount add up to more than any field holds"
+}
+
+test "a gross that's too long for its field may still be repaired" {
+  profile = profile_of(repairs: [samples.no_repairs, `"max_surcharge": {"percent": 1}`])
+  expect reason(profile, sale_of(["9999999 x 1e6 - 5e12 = 5e12"])) == "it was fitted"
+}
+
 // Turns a generated number into one that a field with this many decimals could print.
 fn cut(value: Number, decimals: number.Decimals) -> Number { value - value % number.step(decimals) }
 

@@ -13,7 +13,12 @@ pub data Row {
   record: Record,
 }
 
-pub type Invoice { pub readonly id: Text, pub readonly paid: Number, pub readonly rows: List<Row> }
+pub type Invoice {
+  pub readonly id: Text,
+  pub readonly paid: Number,
+  pub readonly has_given_amounts: Bool,
+  pub readonly rows: List<Row>,
+}
 
 // Writes each line by its plan. Returns none unless the profile accepts the result.
 pub fn issue(profile: Profile, sale: Sale, plans: [Plan]) -> Invoice? {
@@ -45,7 +50,7 @@ pub fn issue(profile: Profile, sale: Sale, plans: [Plan]) -> Invoice? {
     return none
   }
 
-  Invoice { id: sale.id, paid: sale.paid, rows }
+  Invoice { id: sale.id, paid: sale.paid, has_given_amounts: sale.has_given_amounts(), rows }
 }
 
 // Rules 1 to 5 of NOTES.md.
@@ -69,6 +74,7 @@ pub spec fn fits_fields(invoice: Invoice, profile: Profile) -> Bool {
 spec fn is_faithful(invoice: Invoice, sale: Sale) -> Bool {
   invoice.id == sale.id
     and invoice.paid == sale.paid
+    and invoice.has_given_amounts == sale.has_given_amounts()
     and invoice.rows.sum(row => row.record.total) == sale.paid
     and (every row in invoice.rows { 1 <= row.line_number <= sale.lines.size })
     and (every at, line in sale.lines { keeps_line(rows_of(invoice.rows, at + 1), line) })
@@ -87,6 +93,7 @@ spec fn rows_of(rows: [Row], line_number: Int) -> [Row] {
 spec fn keeps_line(rows: [Row], line: Line) -> Bool {
   rows.sum(row => row.record.quantity) == line.quantity
     and rows.sum(row => row.record.total) == line.total
+    and rows.sum(row => row.record.given_discount) == line.own_discount()
     and every row in rows {
       row.item == line.item and row.tax_category == line.tax_category
     }

@@ -43,7 +43,7 @@ fn split_off(quantity: Str) -> Plan {
     low_price: price,
     decimals: 2,
     high_quantity: number_of(quantity),
-    high_total: price,
+    high: record.Target { gross: price },
   })
 }
 
@@ -68,4 +68,15 @@ test "a split's prices have to be adjacent" {
   ]) is none
   expect issue(profile, sale, [:split(plan.Split { ..adjacent, low_price: number_of("3.335") })])
     is none
+}
+
+test "a split has to share a given discount by its records' gross" {
+  sale = sale_of(["4 x 3.33 - 0.02 = 13.30"])
+  profile = profile_of("gross > 0", [samples.price_may_move, `"split": true`])
+  :split(fair) = split_off("1") else panic("it's a split")
+  expect issue(profile, sale, [:split(fair)]) is not none
+
+  // The exact shares are 0.015 and 0.005, and the tie goes to the first.
+  high = record.Target { ..fair.high, given_discount: number_of("0.01") }
+  expect issue(profile, sale, [:split(plan.Split { ..fair, high })]) is none
 }

@@ -17,6 +17,8 @@ pub data PrintedRecord is Json {
   gross: Text,
   discount: Text,
   surcharge: Text,
+  given_discount: Text?,
+  freight: Text?,
   total: Text,
 }
 
@@ -29,7 +31,7 @@ pub fn json_line(profile: Profile, invoice: Invoice) -> Text {
   json.encode(PrintedInvoice {
     id: invoice.id,
     paid: padded(invoice.paid, profile.amount),
-    records: invoice.rows.map(row => printed_record(profile, row)),
+    records: invoice.rows.map(row => printed_record(profile, row, invoice.has_given_amounts)),
   })
 }
 
@@ -38,10 +40,12 @@ pub spec fn shows_invoice(profile: Profile, printed: PrintedInvoice, invoice: In
   printed.id == invoice.id
     and shows_in(profile.amount, printed.paid, invoice.paid)
     and printed.records.size == invoice.rows.size
-    and every at, row in invoice.rows { shows(profile, printed.records[at], row) }
+    and every at, row in invoice.rows {
+      shows(profile, printed.records[at], row, invoice.has_given_amounts)
+    }
 }
 
-spec fn shows(profile: Profile, printed: PrintedRecord, row: Row) -> Bool {
+spec fn shows(profile: Profile, printed: PrintedRecord, row: Row, has_given_amounts: Bool) -> Bool {
   entry = row.record
   printed.line == row.line_number
     and printed.item == row.item
@@ -55,6 +59,12 @@ spec fn shows(profile: Profile, printed: PrintedRecord, row: Row) -> Bool {
     and shows_in(profile.amount, printed.discount, entry.discount)
     and shows_in(profile.amount, printed.surcharge, entry.surcharge)
     and shows_in(profile.amount, printed.total, entry.total)
+    and shows_if(has_given_amounts, profile.amount, printed.given_discount, entry.given_discount)
+    and shows_if(has_given_amounts, profile.amount, printed.freight, entry.freight)
+}
+
+spec fn shows_if(is_shown: Bool, field: Field, printed: Text?, value: Number) -> Bool {
+  if printed is some(digits) { is_shown and shows_in(field, digits, value) } else { not is_shown }
 }
 
 spec fn shows_in(field: Field, printed: Str, value: Number) -> Bool {
@@ -70,8 +80,8 @@ spec fn shows_up_to(max_decimals: Decimals, field: Field, printed: Str, value: N
     and (decimals == field.decimals or value % number.step(decimals - 1) != 0)
 }
 
-fn printed_record(profile: Profile, row: Row) -> PrintedRecord {
-  claim if profile.can_hold(row.record) { shows(profile, result, row) }
+fn printed_record(profile: Profile, row: Row, has_given_amounts: Bool) -> PrintedRecord {
+  claim if profile.can_hold(row.record) { shows(profile, result, row, has_given_amounts) }
 
   PrintedRecord {
     line: row.line_number,
@@ -83,6 +93,12 @@ fn printed_record(profile: Profile, row: Row) -> PrintedRecord {
     gross: padded(row.record.gross, profile.amount),
     discount: padded(row.record.discount, profile.amount),
     surcharge: padded(row.record.surcharge, profile.amount),
+    given_discount: if has_given_amounts {
+      padded(row.record.given_discount, profile.amount)
+    } else {
+      none
+    },
+    freight: if has_given_amounts { padded(row.record.freight, profile.amount) } else { none },
     total: padded(row.record.total, profile.amount),
   }
 }

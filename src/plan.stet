@@ -1,8 +1,9 @@
 // The ways to write one line of a sale. Whatever numbers a plan holds, its records keep the line's
-// quantity and total, so the search for a plan can't get those wrong.
+// quantity, total and given amounts, so the search for a plan can't get those wrong.
+import ./apportion
 import ./number { Decimals, Number }
 import ./profile { Profile }
-import ./record { Record, Target }
+import ./record { Record, Target, target_of }
 import ./repairs { is_part_of }
 import ./sale { Line, Sale }
 
@@ -10,30 +11,26 @@ pub type Plan = whole(unit_price: Number, gross: Number) | split(Split)
 
 // Part of the quantity is sold at `low_price`, and the rest at the next price with as many
 // decimals.
-pub data Split { low_price: Number, decimals: Decimals, high_quantity: Number, high_total: Number }
+pub data Split { low_price: Number, decimals: Decimals, high_quantity: Number, high: Target }
 
 // The plan that repeats what the sale says.
-pub fn Plan.as_listed(line: Line) -> Plan { :whole(line.unit_price, line.total) }
+pub fn Plan.as_listed(line: Line) -> Plan { :whole(line.unit_price, line.gross()) }
 
 pub fn Plan.records(self, line: Line) -> List<Record> {
   claim result.sum(each => each.quantity) == line.quantity
   claim result.sum(each => each.total) == line.total
+  claim result.sum(each => each.given_discount) == line.own_discount()
   claim result == @written(line)
 
+  target = line.target()
   match self {
-    :whole(unit_price, gross) => [
-      Record.new(line.quantity, unit_price, gross, Target { gross: line.total }),
-    ]
+    :whole(unit_price, gross) => [Record.new(line.quantity, unit_price, gross, target)]
     :split(split) => {
-      low_total = line.total - split.high_total
+      low = target.without(split.high)
       high_price = split.low_price + number.step(split.decimals)
       [
-        Record.new(line.quantity - split.high_quantity, split.low_price, low_total, Target {
-          gross: low_total,
-        }),
-        Record.new(split.high_quantity, high_price, split.high_total, Target {
-          gross: split.high_total,
-        }),
+        Record.new(line.quantity - split.high_quantity, split.low_price, low.gross, low),
+        Record.new(split.high_quantity, high_price, split.high.gross, split.high),
       ]
     }
   }
@@ -41,19 +38,20 @@ pub fn Plan.records(self, line: Line) -> List<Record> {
 
 // The same, for claims, which need a value even for a split that takes more than the line has.
 pub spec fn Plan.written(self, line: Line) -> [Record] {
+  target = target_of(line.total + line.own_discount(), line.own_discount(), 0) else return []
   match self {
-    :whole(unit_price, gross) => [
-      Record.new(line.quantity, unit_price, gross, Target { gross: line.total }),
-    ]
+    :whole(unit_price, gross) => [Record.new(line.quantity, unit_price, gross, target)]
     :split(split) => {
       low_quantity = Number.of(line.quantity - split.high_quantity) else return []
-      low_total = Number.of(line.total - split.high_total) else return []
+      low = target_of(
+        target.gross - split.high.gross,
+        target.given_discount - split.high.given_discount,
+        target.freight - split.high.freight,
+      ) else return []
       high_price = Number.of(split.low_price + number.step(split.decimals)) else return []
       [
-        Record.new(low_quantity, split.low_price, low_total, Target { gross: low_total }),
-        Record.new(split.high_quantity, high_price, split.high_total, Target {
-          gross: split.high_total,
-        }),
+        Record.new(low_quantity, split.low_price, low.gross, low),
+        Record.new(split.high_quantity, high_price, split.high.gross, split.high),
       ]
     }
   }
@@ -81,7 +79,16 @@ pub fn Plan.is_acceptable(self, profile: Profile, line: Line) -> Bool {
   claim result == @works(profile, line)
 
   if self is :split(split) and not split.has_adjacent_prices(profile) { return false }
-  @records(line).all(entry => profile.repairs.permit(line, entry) and profile.accepts(entry))
+  records = @records(line)
+  records.all(entry => profile.repairs.permit(line, entry) and profile.accepts(entry))
+    and if records is [low, high] { share_by_gross(profile, low, high) } else { true }
+}
+
+fn share_by_gross(profile: Profile, low: Record, high: Record) -> Bool {
+  grosses = [low.gross, high.gross]
+  decimals = profile.amount.decimals
+  apportion.is_fair_pair([low.given_discount, high.given_discount], grosses, decimals)
+    and apportion.is_fair_pair([low.freight, high.freight], grosses, decimals)
 }
 
 fn Split.has_adjacent_prices(self, profile: Profile) -> Bool {
@@ -95,9 +102,9 @@ pub type Repair = unchanged | price | split | discount | surcharge
 pub spec fn is_permitted(profile: Profile, line: Line, repair: Repair, records: [Record]) -> Bool {
   (every entry in records { profile.repairs.keeps_limits(line, entry) }) and match records {
     [only] => match repair {
-      :unchanged => only.gross == only.total and has_listed_price(profile, line, only)
-      :price => only.gross == only.total and not has_listed_price(profile, line, only)
-      :discount => only.discount > 0
+      :unchanged => is_unadjusted(only) and has_listed_price(profile, line, only)
+      :price => is_unadjusted(only) and not has_listed_price(profile, line, only)
+      :discount => only.discount > only.given_discount
       :surcharge => only.surcharge > 0
       :split => false
     }
@@ -105,11 +112,25 @@ pub spec fn is_permitted(profile: Profile, line: Line, repair: Repair, records: 
       and profile.repairs.split
       and is_part_of(low.quantity, line)
       and is_part_of(high.quantity, line)
-      and low.gross == low.total
-      and high.gross == high.total
+      and is_unadjusted(low)
+      and is_unadjusted(high)
+      and apportion.is_nearest(
+        [low.given_discount, high.given_discount],
+        [low.gross, high.gross],
+        profile.amount.decimals,
+      )
+      and apportion.is_nearest(
+        [low.freight, high.freight],
+        [low.gross, high.gross],
+        profile.amount.decimals,
+      )
       and are_adjacent(profile, low.unit_price, high.unit_price)
     else => false
   }
+}
+
+spec fn is_unadjusted(entry: Record) -> Bool {
+  entry.discount == entry.given_discount and entry.surcharge == 0
 }
 
 // A listed price that needs extra digits counts as repaired.
@@ -126,8 +147,8 @@ spec fn are_adjacent(profile: Profile, low: Int, high: Int) -> Bool {
 
 pub fn Plan.repair(self, profile: Profile, line: Line) -> Repair {
   match self {
-    :whole(_, gross) if gross > line.total => :discount
-    :whole(_, gross) if gross < line.total => :surcharge
+    :whole(_, gross) if gross > line.gross() => :discount
+    :whole(_, gross) if gross < line.gross() => :surcharge
     :whole(price, _) if price == line.unit_price and profile.unit_price.fits(price) => :unchanged
     :whole(_, _) => :price
     :split(_) => :split
@@ -144,7 +165,7 @@ pub fn Plan.intrusion(self, profile: Profile, line: Line) -> Intrusion {
     :whole(price, gross) => {
       decimals = max(number.decimals_needed(price), profile.unit_price.decimals)
       change = (price - line.unit_price).abs()
-      adjustment = (gross - line.total).abs()
+      adjustment = (gross - line.gross()).abs()
       if adjustment == 0 {
         if change == 0 { (0, 0, 0) } else { (1, decimals, change) }
       } else {

@@ -14,6 +14,14 @@ pub spec fn target_of(gross: Int, given_discount: Int, freight: Int) -> Target? 
   Target { gross, given_discount, freight }
 }
 
+pub fn Target.without(self, part: Target) -> Target {
+  Target {
+    gross: @gross - part.gross,
+    given_discount: @given_discount - part.given_discount,
+    freight: @freight - part.freight,
+  }
+}
+
 pub type Record {
   pub readonly quantity: Number,
   pub readonly unit_price: Number,

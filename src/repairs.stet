@@ -31,8 +31,8 @@ pub fn Limit.on(self, base: Number) -> i128 {
 pub spec fn Repairs.keeps_limits(self, line: Line, entry: Record) -> Bool {
   @max_price_change.allows(entry.unit_price - line.unit_price, line.unit_price)
     and @max_price_change.allows(line.unit_price - entry.unit_price, line.unit_price)
-    and @max_discount.allows(entry.gross - entry.total, entry.total)
-    and @max_surcharge.allows(entry.total - entry.gross, entry.total)
+    and @max_discount.allows(entry.discount - entry.given_discount, line.total)
+    and @max_surcharge.allows(entry.surcharge, line.total)
 }
 
 // A part is never empty, and never cuts a unit of something that was sold in whole ones.
@@ -49,13 +49,13 @@ pub fn Repairs.permit(self, line: Line, entry: Record) -> Bool {
   // What a profile doesn't mention never happens.
   claim if result and @max_price_change == (Limit {}) { entry.unit_price == line.unit_price }
   claim if result and not @split { entry.quantity == line.quantity }
-  claim if result and @max_discount == (Limit {}) { entry.gross <= entry.total }
-  claim if result and @max_surcharge == (Limit {}) { entry.gross >= entry.total }
+  claim if result and @max_discount == (Limit {}) { entry.discount == entry.given_discount }
+  claim if result and @max_surcharge == (Limit {}) { entry.surcharge == 0 }
 
   (entry.unit_price - line.unit_price).abs() <= @max_price_change.on(line.unit_price)
     and (entry.quantity == line.quantity or @permit_part(line, entry.quantity))
-    and entry.discount <= @max_discount.on(entry.total)
-    and entry.surcharge <= @max_surcharge.on(entry.total)
+    and entry.discount - entry.given_discount <= @max_discount.on(line.total)
+    and entry.surcharge <= @max_surcharge.on(line.total)
 }
 
 // A whole quantity may count things that can't be cut, so it's only split into whole ones.

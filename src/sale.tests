@@ -25,7 +25,7 @@ test "a mistake is reported with its place" {
   expect complaint(`3.33`, `-3.33`).starts_with(`lines[0].unit_price: must be 0 or more`)
   expect complaint(`3.33`, `null`) == `lines[0].unit_price: must be a number`
   expect complaint(`"paid": "10.00", `, "") == `paid: is needed`
-  expect complaint(`"total"`, `"discount": 1, "total"`).starts_with(`lines[0].discount`)
+  expect complaint(`"total"`, `"rebate": 1, "total"`).starts_with(`lines[0].rebate`)
   expect read(`{"id": "A1", "paid": 0, "lines": []}`) fails json.Error { path: "lines", .. }
 }
 
@@ -39,4 +39,14 @@ test "text with half a character is reported, and is never printed as other text
 test "escapes for whole characters are read" {
   expect read(sample.replace("Pão", `P\u00e3o \ud83c\udf5e \\ud83c`)).lines[0].item
     == `Pão 🍞 \ud83c`
+}
+
+test "a line's discount is read like any other amount" {
+  sale =
+    read(sample.replace(`"total"`, each(`"discount": 0, "total"`, `"discount": "0.0", "total"`)))
+  expect sale.lines[0].discount == some(0) and sale.has_given_amounts()
+  expect not read(sample).has_given_amounts()
+  expect complaint(`"total"`, `"discount": null, "total"`) == `lines[0].discount: must be a number`
+  expect complaint(`"total"`, `"discount": -1, "total"`)
+    .starts_with(`lines[0].discount: must be 0 or more`)
 }

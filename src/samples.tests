@@ -6,9 +6,14 @@ import ./sale { Line, Sale }
 
 pub fn number_of(written: Str) -> Number { number.read(written) else panic("not a number") }
 
-// Reads a line such as "3 x 3.33 = 10.00".
+// Reads a line such as "3 x 3.33 = 10.00", or with a discount, "3 x 3.33 - 1 = 9.00".
 pub fn line_of(written: Str) -> Line {
-  [quantity, "x", unit_price, "=", total] = written.words().list() else panic("not a line")
+  words = written.words().list()
+  if words is [quantity, "x", unit_price, "-", discount, "=", total] {
+    return Line { ..line_of("{quantity} x {unit_price} = {total}"), discount: number_of(discount) }
+  }
+
+  [quantity, "x", unit_price, "=", total] = words else panic("not a line")
   Line {
     item: "item",
     tax_category: "standard",

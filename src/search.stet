@@ -1,10 +1,12 @@
 // Looks for ways to write one line. Equations can say anything, so the search only proposes plans
 // in which gross is near quantity times price, and keeps those that the profile accepts.
+import ./apportion
 import ./fraction { Fraction }
 import ./grid { Grid }
 import ./number { Decimals, Number }
 import ./plan { Plan, Split }
 import ./profile { Field, Profile }
+import ./record { Target }
 import ./sale { Line }
 
 // Each count of decimals is the price's.
@@ -115,15 +117,18 @@ fn Search.price_for(self, amount: Fraction) -> Fraction {
   amount.divided_by(Fraction.of(@line.quantity)) else panic("a line's quantity is never 0")
 }
 
-fn Search.exact_price(self) -> Fraction { @price_for(Fraction.of(@line.total)) }
+fn Search.exact_price(self) -> Fraction { @price_for(Fraction.of(@line.gross())) }
 
 fn Search.price_near(self, wanted: Fraction, decimals: Decimals) -> Plan? {
   claim if result is some(plan) { plan.works(@profile, @line) }
 
   prices = try @prices(decimals)
-  price =
-    try prices.nearest_accepted(wanted, @exact_price(), each => @accepts(:whole(each, @line.total)))
-  :whole(price, @line.total)
+  price = try prices.nearest_accepted(
+    wanted,
+    @exact_price(),
+    each => @accepts(:whole(each, @line.gross())),
+  )
+  :whole(price, @line.gross())
 }
 
 fn Search.split(self, decimals: Decimals) -> Plan? {
@@ -158,23 +163,23 @@ fn Search.split_within(self, prices: Grid) -> Plan? {
   none
 }
 
-// Whether these prices can come near enough to the total, if each of two parts gains a cent.
+// Whether these prices can come near enough to the gross, if each of two parts gains a cent.
 fn Search.is_in_reach(self, prices: Grid, amount: Field) -> Bool {
-  total = Fraction.of(@line.total)
+  gross = Fraction.of(@line.gross())
   slack = Fraction.of(2 * number.step(amount.decimals))
-  @price_for(total.plus(slack)).compare(Fraction.of(prices.first)) >= 0
-    and @price_for(total.minus(slack)).compare(Fraction.of(prices.last)) <= 0
+  @price_for(gross.plus(slack)).compare(Fraction.of(prices.first)) >= 0
+    and @price_for(gross.minus(slack)).compare(Fraction.of(prices.last)) <= 0
 }
 
 // The amounts that a split's exact products might add up to. Each part is rounded by itself, so the
-// total may only be reached from a little to one side: two truncated parts lose up to two cents.
+// gross may only be reached from a little to one side: two truncated parts lose up to two cents.
 fn Search.split_targets(self, amount: Field) -> List<Fraction> {
-  total = Fraction.of(@line.total)
+  gross = Fraction.of(@line.gross())
   cent = number.step(amount.decimals)
-  var targets: List<Fraction> = [total]
+  var targets: List<Fraction> = [gross]
   for offset in [Fraction.of(cent / 2), Fraction.of(cent), Fraction.of(2 * cent)] {
-    targets.push(total.plus(offset))
-    targets.push(total.minus(offset))
+    targets.push(gross.plus(offset))
+    targets.push(gross.minus(offset))
   }
 
   targets
@@ -193,12 +198,13 @@ fn Search.split_for(self, target: Fraction, prices: Grid, parts: Grid, amount: F
   low_price: Number = min(prices.snap(@price_for(target), :floor), prices.last - step)
   shortfall = target.minus(@product(low_price))
   exact_part = shortfall.divided_by(Fraction.of(step)) else panic("a step is never 0")
-  totals = try Grid.within(amount, 0, @line.total)
+  grosses = try Grid.within(amount, 0, @line.gross())
 
   for high_quantity in parts.around(exact_part, split_reach) {
     product = Fraction.of(high_quantity).times(Fraction.of(low_price + step))
-    for high_total in totals.around(product, 1) {
-      plan = Plan.split(Split { low_price, decimals: prices.decimals, high_quantity, high_total })
+    for high_gross in grosses.around(product, 1) {
+      high = @high_part(high_gross)
+      plan = Plan.split(Split { low_price, decimals: prices.decimals, high_quantity, high })
       if @accepts(plan) { return plan }
     }
   }
@@ -206,11 +212,22 @@ fn Search.split_for(self, target: Fraction, prices: Grid, parts: Grid, amount: F
   none
 }
 
+// The second part of a split, with its share of the line's given amounts.
+fn Search.high_part(self, gross: Number) -> Target {
+  whole = @line.target()
+  weights: [apportion.Weight; 2] = [whole.gross - gross, gross]
+  decimals = @profile.amount.decimals
+  Target {
+    gross,
+    given_discount: apportion.by_weight(whole.given_discount, weights, decimals)[1],
+    freight: apportion.by_weight(whole.freight, weights, decimals)[1],
+  }
+}
+
 // The grosses that need no more than a permitted discount or surcharge.
 fn Search.grosses(self, amount: Field) -> Grid? {
-  total = @line.total
-  lowest = total - @profile.repairs.max_surcharge.on(total)
-  highest = total + @profile.repairs.max_discount.on(total)
+  lowest = @line.gross() - @profile.repairs.max_surcharge.on(@line.total)
+  highest = @line.gross() + @profile.repairs.max_discount.on(@line.total)
   Grid.within(amount, lowest, highest)
 }
 
@@ -229,11 +246,11 @@ fn Search.rounded_gross(self, rounding: Round) -> Plan? {
 fn Search.adjusted_gross(self, price: Number) -> Number? {
   claim if result is some(gross) { Plan.whole(price, gross).works(@profile, @line) }
 
-  total = @line.total
+  wanted = @line.gross()
   var best: Number? = none
   for amount in @profile.gross_fields() {
     gross = @nearest_gross(price, amount) else continue
-    if best is some(other) and (other - total).abs() <= (gross - total).abs() { continue }
+    if best is some(other) and (other - wanted).abs() <= (gross - wanted).abs() { continue }
     best = gross
   }
 
@@ -245,7 +262,7 @@ fn Search.nearest_gross(self, price: Number, amount: Field) -> Number? {
 
   grosses = try @grosses(amount)
   grosses.nearest_accepted(
-    Fraction.of(@line.total),
+    Fraction.of(@line.gross()),
     @product(price),
     gross => @accepts(:whole(price, gross)),
   )
@@ -268,6 +285,8 @@ fn Search.adjustments_at(self, prices: [Number]) -> List<Plan> {
 
   options = prices.filter_map(price => @adjusted_gross(price).map(gross => (price, gross)))
   options
-    .sorted_by(((price, gross)) => ((gross - @line.total).abs(), (price - @line.unit_price).abs()))
+    .sorted_by(
+      ((price, gross)) => ((gross - @line.gross()).abs(), (price - @line.unit_price).abs())
+    )
     .map(((price, gross)) => Plan.whole(price, gross))
 }

@@ -153,3 +153,20 @@ test "a free item gets a price, if an equation forbids a price of 0" {
   expect fitted("0.2 x 0 = 0", [price_may_move], rule) == "price: 0.2 x 0.01 = 0.00"
   expect fitted("3 x 0 = 0", [price_may_move, discount], rule) == "discount: 3 x 0.01 = 0.03"
 }
+
+test "repairs aim at the total plus the line's own discount, which isn't a repair" {
+  expect fitted("1 x 80 - 10 = 70", [no_repairs]) == "unchanged: 1 x 80.00 = 80.00"
+
+  line = "3 x 3.33 - 1 = 9"
+  expect fitted(line, [price_may_move, ten_decimals]) == "price: 3 x 3.332 = 10.00"
+  expect fitted(line, [price_may_move, split]) == "split: 2 x 3.33 = 6.66, 1 x 3.34 = 3.34"
+  expect fitted(line, [price_may_move, discount]) == "discount: 3 x 3.34 = 10.02"
+  expect fitted(line, [no_repairs, surcharge]) == "surcharge: 3 x 3.33 = 9.99"
+}
+
+test "an adjustment's percent limit is of the supplied total" {
+  repairs = [no_repairs, `"max_discount": {"percent": 1}`, `"max_surcharge": {"percent": 1}`]
+  expect fitted("1 x 10.05 - 5 = 5", repairs) == "discount: 1 x 10.05 = 10.05"
+  expect fitted("1 x 9.95 - 5 = 5", repairs) == "surcharge: 1 x 9.95 = 9.95"
+  expect fitted(each("1 x 10.06 - 5 = 5", "1 x 9.94 - 5 = 5"), repairs) == "unfixable"
+}
