@@ -7,10 +7,24 @@ import ./profile { Field, Profile }
 import ./record { Record }
 import ./sale { Line, Sale }
 import ./search
+import ./sharing
 
 pub data Unfixable { reason: Text }
 
+fn Unfixable.in_line(self, at: Size, line: Line) -> Unfixable {
+  Unfixable { reason: "line {at + 1} ({line.item}): {@reason}" }
+}
+
 pub fn fit(profile: Profile, sale: Sale) -> Invoice fails Unfixable {
+  check_field("the amount paid", sale.paid, profile.amount)
+  if sale.has_given_amounts() { check_shareable(profile, sale) }
+  check_lines_add_up(profile, sale)
+  fit_shared(profile, sharing.share(sale, profile.amount.decimals))
+}
+
+fn fit_shared(profile: Profile, sale: Sale) -> Invoice {
+  proved require sale.amount_due() == sale.paid, profile.amount.can_hold(sale.paid)
+
   claim if succeeds { invoice.is_right(result, sale, profile) }
 
   // A sale that already passes is never reported, and none of its numbers change.
@@ -23,9 +37,6 @@ pub fn fit(profile: Profile, sale: Sale) -> Invoice fails Unfixable {
   // The final check never refuses what the search chose.
   claim every invoice.issue(_, _, _) returned issued { issued is not none }
 
-  check_field("the amount paid", sale.paid, profile.amount)
-  check_lines_add_up(profile, sale)
-
   var plans = List<Plan>()
   for at, line in sale.lines {
     // Without this, the proof needs a long search.
@@ -33,10 +44,7 @@ pub fn fit(profile: Profile, sale: Sale) -> Invoice fails Unfixable {
       and every done in 0..at { plans[done].works(profile, sale.lines[done]) }
     invariant if passes_as_listed(profile, sale) { plans == as_listed(sale)[..at] }
 
-    plan = fit_line(profile, line) catch e {
-      fail Unfixable { reason: "line {at + 1} ({line.item}): {e.reason}" }
-    }
-
+    plan = fit_line(profile, line) catch e { fail e.in_line(at, line) }
     plans.push(plan)
   }
 
@@ -78,12 +86,45 @@ fn check_field(name: Str, value: Number, field: Field) {
   fail Unfixable { reason: "{name}, {number.text(value)}, doesn't fit in {length}" }
 }
 
+fn check_shareable(profile: Profile, sale: Sale) {
+  (coupon, freight) = (sale.coupon else 0, sale.freight else 0)
+  check_field("the coupon", coupon, profile.amount)
+  check_field("the freight", freight, profile.amount)
+
+  // A total with part of a cent could get a larger share of the coupon than itself.
+  for at, line in sale.lines {
+    check_field("the total", line.total, profile.amount) catch e { fail e.in_line(at, line) }
+  }
+
+  if sale.lines_total() is some(total) and coupon > total {
+    decimals = profile.amount.decimals
+    fail Unfixable {
+      reason: "the coupon, {number.text(coupon, decimals)}, exceeds its lines' {number.text(total, decimals)}",
+    }
+  }
+
+  if freight > 0 and sale.lines_total() == some(0) {
+    fail Unfixable { reason: "the freight can't be shared, since every line's total is 0" }
+  }
+}
+
 // A difference can't be repaired, since nothing says which tax category it belongs to.
 fn check_lines_add_up(profile: Profile, sale: Sale) {
-  total = sale.lines_total()
-  if total == some(sale.paid) { return }
+  if sale.adds_up() { return }
   decimals = profile.amount.decimals
-  sum = total.map(value => number.text(value, decimals)) else "more than any field holds"
+  var sum = "more than any field holds"
+  if sale.lines_total() is some(total) and total < number.limit {
+    sum = number.text(total, decimals)
+  }
+
+  if sale.coupon is some(coupon) {
+    sum.add(", less a coupon of {number.text(coupon, decimals)}")
+  }
+
+  if sale.freight is some(freight) {
+    sum.add(", plus freight of {number.text(freight, decimals)}")
+  }
+
   fail Unfixable {
     reason: "its lines add up to {sum}, but {number.text(sale.paid, decimals)} was paid",
   }

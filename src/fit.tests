@@ -53,6 +53,40 @@ test "a gross that's too long for its field may still be repaired" {
   expect reason(profile, sale_of(["9999999 x 1e6 - 5e12 = 5e12"])) == "it was fitted"
 }
 
+fn charged(lines: [Str], coupon: Str, freight: Str, paid: Str) -> Sale {
+  Sale {
+    id: "A1",
+    paid: number_of(paid),
+    lines: lines.map(each => samples.line_of(each)),
+    coupon: number_of(coupon),
+    freight: number_of(freight),
+  }
+}
+
+test "a coupon or freight that can't be shared is reported" {
+  (profile, nine) = (profile_of(), ["1 x 9 = 9"])
+  expect reason(profile, charged(nine, "1", "2", "9"))
+    == "its lines add up to 9.00, less a coupon of 1.00, plus freight of 2.00, but 9.00 was paid"
+  expect reason(profile, charged(nine, "10", "5", "4"))
+    == "the coupon, 10.00, exceeds its lines' 9.00"
+  expect reason(profile, charged(["1 x 9 - 9 = 0"], "0", "5", "5"))
+    == "the freight can't be shared, since every line's total is 0"
+  expect reason(profile, charged(nine, "0.005", "0.005", "9"))
+    .starts_with("the coupon, 0.005, doesn't fit")
+  expect reason(profile, charged(nine, "0", "1e13", "9"))
+    .starts_with("the freight, 10000000000000, doesn't fit")
+  expect reason(profile, charged(["1 x 1 = 1.005", "1 x 1 = 0.995"], "2", "0", "0"))
+    .starts_with("line 1 (item): the total, 1.005, doesn't fit")
+}
+
+test "the lines may add up to more than any field holds, if the coupon takes enough off" {
+  widest = Profile { ..profile_of(), amount: Field { whole_digits: 18, decimals: 15 } }
+  line = "9e8 x 1e9 = 9e17"
+  expect fit(widest, charged([line, line], "9e17", "2", "900000000000000002")).rows
+      .map(row => number.text(row.record.total))
+    == ["450000000000000001", "450000000000000001"]
+}
+
 // Turns a generated number into one that a field with this many decimals could print.
 fn cut(value: Number, decimals: number.Decimals) -> Number { value - value % number.step(decimals) }
 
@@ -90,7 +124,7 @@ test "any sale is fitted or reported, whatever its sizes and the profile's" (
     near = product + number.step(profile.amount.decimals) * cents_off
     total = cut(Number.of(near) else unit_price, profile.amount.decimals)
     given.lines.push(Line { ..samples.line_of("1 x 1 = 1"), quantity, unit_price, total })
-    given.paid = given.lines_total() else 0
+    given.paid = Number.of(given.lines.sum(line => line.total)) else 0
     _ = fit(profile, given) catch _ {}
   }
 }

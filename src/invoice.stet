@@ -30,11 +30,11 @@ pub fn issue(profile: Profile, sale: Sale, plans: [Plan]) -> Invoice? {
   }
 
   claim (result is not none)
-    == (sale.lines.sum(line => line.total) == sale.paid
+    == (sale.amount_due() == sale.paid
       and profile.amount.can_hold(sale.paid)
       and work_together(plans, profile, sale))
 
-  if sale.lines_total() != some(sale.paid) or not profile.amount.fits(sale.paid) { return none }
+  if not sale.adds_up() or not profile.amount.fits(sale.paid) { return none }
   for at, line in sale.lines {
     if not plans[at].is_acceptable(profile, line) { return none }
   }
@@ -92,8 +92,9 @@ spec fn rows_of(rows: [Row], line_number: Int) -> [Row] {
 
 spec fn keeps_line(rows: [Row], line: Line) -> Bool {
   rows.sum(row => row.record.quantity) == line.quantity
-    and rows.sum(row => row.record.total) == line.total
-    and rows.sum(row => row.record.given_discount) == line.own_discount()
+    and rows.sum(row => row.record.total) == line.charge()
+    and rows.sum(row => row.record.given_discount) == line.own_discount() + line.coupon_share
+    and rows.sum(row => row.record.freight) == line.freight_share
     and every row in rows {
       row.item == line.item and row.tax_category == line.tax_category
     }
@@ -122,11 +123,11 @@ spec fn billed_value(rows: [Row], category: Text) -> Int {
 }
 
 spec fn sold_value(lines: [Line], category: Text) -> Int {
-  lines.sum(line => if line.tax_category == category { line.total } else { 0 })
+  lines.sum(line => if line.tax_category == category { line.charge() } else { 0 })
 }
 
 fn all_rows(profile: Profile, lines: [Line], plans: [Plan]) -> List<Row> {
-  claim result.sum(row => row.record.total) == lines.sum(line => line.total)
+  claim result.sum(row => row.record.total) == lines.sum(line => line.charge())
   claim every item: Text { billed_quantity(result, item) == sold_quantity(lines, item) }
   claim every category: Text {
     billed_value(result, category) == sold_value(lines, category)
@@ -164,7 +165,7 @@ fn line_rows(profile: Profile, line_number: Int, line: Line, plan: Plan) -> List
   }
 
   claim every category: Text {
-    billed_value(result, category) == if line.tax_category == category { line.total } else { 0 }
+    billed_value(result, category) == if line.tax_category == category { line.charge() } else { 0 }
   }
 
   repair = plan.repair(profile, line)

@@ -18,8 +18,9 @@ pub fn Plan.as_listed(line: Line) -> Plan { :whole(line.unit_price, line.gross()
 
 pub fn Plan.records(self, line: Line) -> List<Record> {
   claim result.sum(each => each.quantity) == line.quantity
-  claim result.sum(each => each.total) == line.total
-  claim result.sum(each => each.given_discount) == line.own_discount()
+  claim result.sum(each => each.total) == line.charge()
+  claim result.sum(each => each.given_discount) == line.own_discount() + line.coupon_share
+  claim result.sum(each => each.freight) == line.freight_share
   claim result == @written(line)
 
   target = line.target()
@@ -38,7 +39,8 @@ pub fn Plan.records(self, line: Line) -> List<Record> {
 
 // The same, for claims, which need a value even for a split that takes more than the line has.
 pub spec fn Plan.written(self, line: Line) -> [Record] {
-  target = target_of(line.total + line.own_discount(), line.own_discount(), 0) else return []
+  own = line.own_discount()
+  target = target_of(line.total + own, own + line.coupon_share, line.freight_share) else return []
   match self {
     :whole(unit_price, gross) => [Record.new(line.quantity, unit_price, gross, target)]
     :split(split) => {

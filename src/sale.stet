@@ -12,6 +12,9 @@ pub data Line {
   unit_price: Number,
   total: Number,  // with the line's own discount taken off
   discount: Number? = none,
+  // These two aren't read. `sharing.share` fills them in.
+  coupon_share: Number = 0,
+  freight_share: Number = 0,
 }
 
 pub fn Line.own_discount(self) -> Number { @discount else 0 }
@@ -19,23 +22,50 @@ pub fn Line.own_discount(self) -> Number { @discount else 0 }
 // What the line's gross should come to, which may be too large for a Number.
 pub fn Line.gross(self) -> i128 { @total + @own_discount() }
 
-pub fn Line.target(self) -> Target { Target { gross: @gross(), given_discount: @own_discount() } }
+pub fn Line.target(self) -> Target {
+  Target {
+    gross: @gross(),
+    given_discount: @own_discount() + @coupon_share,
+    freight: @freight_share,
+  }
+}
 
-pub data Sale { id: Text, paid: Number, lines: List<Line> }
+// What the customer paid for this line.
+pub spec fn Line.charge(self) -> Int { @total - @coupon_share + @freight_share }
+
+pub data Sale {
+  id: Text,
+  paid: Number,
+  lines: List<Line>,
+  coupon: Number? = none,
+  freight: Number? = none,
+}
 
 // An amount counts even if it's 0.
-pub fn Sale.has_given_amounts(self) -> Bool { @lines.any(line => line.discount is not none) }
+pub fn Sale.has_given_amounts(self) -> Bool {
+  @coupon is not none or @freight is not none or @lines.any(line => line.discount is not none)
+}
 
-// Returns none if the sum is too large for a Number.
-pub fn Sale.lines_total(self) -> Number? {
+// With a coupon, this may rightly be too large for a Number. Returns none if it's far beyond one.
+pub fn Sale.lines_total(self) -> i128? {
   claim if result is some(total) { total == @lines.sum(line => line.total) }
-  claim every total: Number {
+  claim every total: i128 {
     if total == @lines.sum(line => line.total) { result is not none }
   }
 
-  var total: Number = 0
-  for line in @lines { total = try Number.of(total + line.total) }
+  var total: i128 = 0
+  for line in @lines { total = try total.checked_add(line.total) }
   total
+}
+
+pub spec fn Sale.amount_due(self) -> Int {
+  @lines.sum(line => line.total) - (@coupon else 0) + (@freight else 0)
+}
+
+pub fn Sale.adds_up(self) -> Bool {
+  claim result == (@amount_due() == @paid)
+
+  @lines_total() == some(@paid + (@coupon else 0) - (@freight else 0))
 }
 
 // An unknown key is an error, since it might be an amount that the invoice would then leave out.
@@ -47,11 +77,13 @@ pub fn read(source: [u8]) -> Sale fails json.Error {
     fail document.root().error("must not have an escape for half a surrogate pair")
   }
 
-  document.deny_unknown_names(["id", "paid", "lines"])
+  document.deny_unknown_names(["id", "paid", "lines", "coupon", "freight"])
   Sale {
     id: document.at("id").text(min: 1),
     paid: number.from_json(document.at("paid")),
     lines: document.at("lines").list(min_items: 1, node => read_line(node)),
+    coupon: read_optional(document.root(), "coupon"),
+    freight: read_optional(document.root(), "freight"),
   }
 }
 

@@ -50,3 +50,13 @@ test "a line's discount is read like any other amount" {
   expect complaint(`"total"`, `"discount": -1, "total"`)
     .starts_with(`lines[0].discount: must be 0 or more`)
 }
+
+test "a coupon and freight are read like any other amount" {
+  sale = read(sample.replace(`"paid"`, `"coupon": 1, "freight": "2", "paid"`))
+  expect sale.coupon == some(number.one) and sale.freight == some(2 * number.one)
+
+  key = each("coupon", "freight")
+  expect read(sample.replace(`"paid"`, "\"{key}\": 0, \"paid\"")).has_given_amounts()
+  expect complaint(`"paid"`, "\"{key}\": -1, \"paid\"").starts_with("{key}: must be 0 or more")
+  expect complaint(`"total"`, "\"{key}\": 0, \"total\"").starts_with("lines[0].{key}")
+}
