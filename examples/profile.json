@@ -5,7 +5,10 @@
     "amount": {"whole_digits": 13, "decimals": 2}
   },
   "record_equations": ["gross = round(quantity * unit_price, 2)"],
-  "sale_equations": ["paid = sum(gross) - sum(discount) + sum(surcharge)", "sum(1) <= 990"],
+  "sale_equations": [
+    "paid = sum(gross) - sum(discount) + sum(surcharge) + sum(freight)",
+    "sum(1) <= 990"
+  ],
   "repairs": {
     "max_price_change": {"amount": "0.01", "percent": "0.1"},
     "max_price_decimals": 3,

@@ -85,7 +85,11 @@ test "the example shows each repair" with scenarios {
       "split 200.0000 x 0.33",
       "split 100.0000 x 0.34",
       "discount 1.0000 x 19.99",
+      "unchanged 2.0000 x 15.00",
+      "unchanged 1.0000 x 80.00",
     ]
+    expect records.filter_map(each => each.given_discount) == ["3.00", "17.00"]
+    expect records.filter_map(each => each.freight) == ["2.10", "4.90"]
     expect result.exit_code == 1 and result.stderr.contains("sale 1005 is unfixable")
   })
 }

@@ -1,0 +1,197 @@
+// The owner's cases for discounts, coupons and freight, run through the real main.
+import server/scenarios { run_command }
+import ./main
+import ./samples { no_repairs, rounded }
+
+fn profile_with(repairs: [Str], rule: Str = rounded) -> Text {
+  samples.profile_json(rule, repairs, [
+    "paid = sum(gross) - sum(discount) + sum(surcharge) + sum(freight)",
+  ])
+}
+
+const adjustments = `"max_discount": {"amount": "0.10"}, "max_surcharge": {"amount": "0.10"}`
+
+const all_repairs: [Str; 3] = [
+  `"max_price_change": {"amount": "0.01", "percent": "0.1"}`,
+  `"max_price_decimals": 3, "split": true`,
+  adjustments,
+]
+
+// Writes a row's cells, which have `|` between them, as JSON members. An empty one is left out.
+fn members(names: Str, row: Str) -> Text {
+  cells = row.split('|').list()
+  var written = List<Text>()
+  for at, name in names.words().list() {
+    if not cells[at].is_empty() { written.push("\"{name}\":\"{cells[at]}\"") }
+  }
+
+  written.join(",")
+}
+
+const sale_names = "id paid coupon freight"
+const line_names = "item tax_category quantity unit_price discount total"
+
+const record_names: Text = "item tax_category repair quantity unit_price "
+  + "gross discount surcharge given_discount freight total"
+
+fn sale(head: Str, lines: [Str]) -> Text {
+  objects = lines.map(line => "\{{members(line_names, line)}}")
+  "\{{members(sale_names, head)},\"lines\":[{objects.join(",")}]}\n"
+}
+
+fn invoice(head: Str, records: [(Int, Str)]) -> Text {
+  objects = records.map(((line, row)) => "\{\"line\":{line},{members(record_names, row)}}")
+  "\{{members("id paid", head)},\"records\":[{objects.join(",")}]}\n"
+}
+
+// Each sale without an invoice has to be reported as unfixable.
+fn expect_run(profile: Str, sales: [Text], invoices: [Text]) {
+  scenarios.run(main.main, autostart: false, files: [("profile.json", profile)], () => {
+    result = run_command("--profile profile.json", input: sales.join(""))
+    expect result.stdout == invoices.join("")
+    expect result.stderr.count("is unfixable") == sales.size - invoices.size
+    expect result.exit_code == if sales.size == invoices.size { 0 } else { 1 }
+  })
+}
+
+test "given amounts are printed only for a sale that has one of their keys" with scenarios {
+  profile = profile_with([no_repairs])
+  sales = [
+    sale("1|97.00|10.00|7.00", [
+      "Café|ICMS 7|2|15.00||30.00",
+      "Camiseta|ICMS 18|1|80.00|10.00|70.00",
+    ]),
+    sale("2|9.00||", ["Café|ICMS 7|2|4.50||9.00"]),
+    sale("3|9.00|0|", ["Café|ICMS 7|2|4.50||9.00"]),
+  ]
+  expect_run(profile, sales, [
+    invoice("1|97.00", [
+      (1, "Café|ICMS 7|unchanged|2.0000|15.00|30.00|3.00|0.00|3.00|2.10|29.10"),
+      (2, "Camiseta|ICMS 18|unchanged|1.0000|80.00|80.00|17.00|0.00|17.00|4.90|67.90"),
+    ]),
+    invoice("2|9.00", [(1, "Café|ICMS 7|unchanged|2.0000|4.50|9.00|0.00|0.00|||9.00")]),
+    invoice("3|9.00", [(1, "Café|ICMS 7|unchanged|2.0000|4.50|9.00|0.00|0.00|0.00|0.00|9.00")]),
+  ])
+}
+
+test "leftover cents go to categories, and then to their lines" with scenarios {
+  profile = profile_with([no_repairs])
+  sales = [
+    sale("4|4.01|0.02|0.03", [
+      "Pão|ICMS 7|1|1.00||1.00",
+      "Sal|ICMS 7|1|1.00||1.00",
+      "Lápis|ICMS 18|1|1.00||1.00",
+      "Cola|ICMS 18|1|1.00||1.00",
+    ]),
+    sale("5|6.00|1.00|", [
+      "Brinde|ICMS 18|1|0.00||0.00",
+      "Pão|ICMS 7|1|1.00||1.00",
+      "Cola|ICMS 18|1|4.00||4.00",
+      "Sal|ICMS 7|1|2.00||2.00",
+    ]),
+  ]
+  expect_run(profile, sales, [
+    invoice("4|4.01", [
+      (1, "Pão|ICMS 7|unchanged|1.0000|1.00|1.00|0.01|0.00|0.01|0.01|1.00"),
+      (2, "Sal|ICMS 7|unchanged|1.0000|1.00|1.00|0.00|0.00|0.00|0.01|1.01"),
+      (3, "Lápis|ICMS 18|unchanged|1.0000|1.00|1.00|0.01|0.00|0.01|0.01|1.00"),
+      (4, "Cola|ICMS 18|unchanged|1.0000|1.00|1.00|0.00|0.00|0.00|0.00|1.00"),
+    ]),
+    invoice("5|6.00", [
+      (1, "Brinde|ICMS 18|unchanged|1.0000|0.00|0.00|0.00|0.00|0.00|0.00|0.00"),
+      (2, "Pão|ICMS 7|unchanged|1.0000|1.00|1.00|0.14|0.00|0.14|0.00|0.86"),
+      (3, "Cola|ICMS 18|unchanged|1.0000|4.00|4.00|0.57|0.00|0.57|0.00|3.43"),
+      (4, "Sal|ICMS 7|unchanged|1.0000|2.00|2.00|0.29|0.00|0.29|0.00|1.71"),
+    ]),
+  ])
+}
+
+test "a split shares its line's given amounts by gross" with scenarios {
+  profile = profile_with(all_repairs)
+  sales = [
+    sale("6|100.35|0.25|5.60", ["Parafuso|ICMS 18|300|0.33|5.00|95.00"]),
+    sale("7|0.00|100.00|", ["Parafuso|ICMS 18|300|0.33||100.00"]),
+  ]
+  expect_run(profile, sales, [
+    invoice("6|100.35", [
+      (1, "Parafuso|ICMS 18|split|200.0000|0.33|66.00|3.47|0.00|3.47|3.70|66.23"),
+      (1, "Parafuso|ICMS 18|split|100.0000|0.34|34.00|1.78|0.00|1.78|1.90|34.12"),
+    ]),
+    invoice("7|0.00", [
+      (1, "Parafuso|ICMS 18|split|200.0000|0.33|66.00|66.00|0.00|66.00|0.00|0.00"),
+      (1, "Parafuso|ICMS 18|split|100.0000|0.34|34.00|34.00|0.00|34.00|0.00|0.00"),
+    ]),
+  ])
+}
+
+test "a repair comes on top of a given discount" with scenarios {
+  profile = profile_with(all_repairs)
+  sales = [
+    sale("8|9.00||", ["Pão|ICMS 7|3|3.33|1.00|9.00"]),
+    sale("9|14.90|5.00|", ["Camiseta|ICMS 18|1|19.99||19.90"]),
+    sale("10|18.00||", ["Camiseta|ICMS 18|1|19.95|2.00|18.00"]),
+  ]
+  expect_run(profile, sales, [
+    invoice("8|9.00", [(1, "Pão|ICMS 7|price|3.0000|3.332|10.00|1.00|0.00|1.00|0.00|9.00")]),
+    invoice("9|14.90", [
+      (1, "Camiseta|ICMS 18|discount|1.0000|19.99|19.99|5.09|0.00|5.00|0.00|14.90"),
+    ]),
+    invoice("10|18.00", [
+      (1, "Camiseta|ICMS 18|surcharge|1.0000|19.95|19.95|2.00|0.05|2.00|0.00|18.00"),
+    ]),
+  ])
+}
+
+test "a percent limit is of the supplied total" with scenarios {
+  profile = profile_with([no_repairs, `"max_discount": {"percent": "1"}`])
+  sales = [
+    sale("11|5.00||", ["Meia|ICMS 18|1|10.08|5.00|5.00"]),
+    sale("12|5.00|5.00|", ["Meia|ICMS 18|1|10.08||10.00"]),
+  ]
+  expect_run(profile, sales, [
+    invoice("12|5.00", [(1, "Meia|ICMS 18|discount|1.0000|10.08|10.08|5.08|0.00|5.00|0.00|5.00")]),
+  ])
+}
+
+test "equations judge the records with their given amounts" with scenarios {
+  profile = profile_with(
+    [no_repairs, adjustments],
+    "{rounded}; discount <= gross; discount - given_discount <= 0.05; freight <= gross",
+  )
+  sales = [
+    sale("13|0.00|10.00|", ["Pão|ICMS 7|3|3.33||10.00"]),
+    sale("14|2.01|9.99|2.00", ["Pão|ICMS 7|3|3.33||10.00"]),
+    sale("15|14.90|5.00|", ["Camiseta|ICMS 18|1|19.99||19.90"]),
+    sale("16|19.00||10.00", ["Café|ICMS 7|2|4.50||9.00"]),
+  ]
+  expect_run(profile, sales, [
+    invoice("14|2.01", [(1, "Pão|ICMS 7|surcharge|3.0000|3.33|9.99|9.99|0.01|9.99|2.00|2.01")]),
+  ])
+}
+
+test "amounts that don't add up or can't be shared are reported" with scenarios {
+  profile = profile_with(all_repairs)
+  sales = [
+    sale("17|9.00|1.00|", ["Café|ICMS 7|2|4.50||9.00"]),
+    sale("18|4.00|10.00|5.00", ["Café|ICMS 7|2|4.50||9.00"]),
+    sale("19|5.00||5.00", ["Café|ICMS 7|2|4.50|9.00|0.00"]),
+    sale("20|9.00|0.005|0.005", ["Café|ICMS 7|2|4.50||9.00"]),
+    sale("21|5.00|9.00|5.00", ["Café|ICMS 7|2|4.50||9.00"]),
+    sale("22|0.00||0.00", ["Café|ICMS 7|2|4.50|9.00|0.00"]),
+  ]
+  expect_run(profile, sales, [
+    invoice("21|5.00", [(1, "Café|ICMS 7|unchanged|2.0000|4.50|9.00|9.00|0.00|9.00|5.00|5.00")]),
+    invoice("22|0.00", [(1, "Café|ICMS 7|unchanged|2.0000|4.50|9.00|9.00|0.00|9.00|0.00|0.00")]),
+  ])
+}
+
+test "shares are in the amount field's smallest step" with scenarios {
+  profile = profile_with([no_repairs]).replace(`13, "decimals": 2`, `13, "decimals": 3`)
+  sales = [sale("23|2.00|1.00|", ["Pão|ICMS 7|1|1.00||1.00", "Cola|ICMS 18|1|2.00||2.00"])]
+  expect_run(profile, sales, [
+    invoice("23|2.000", [
+      (1, "Pão|ICMS 7|unchanged|1.0000|1.00|1.000|0.333|0.000|0.333|0.000|0.667"),
+      (2, "Cola|ICMS 18|unchanged|1.0000|2.00|2.000|0.667|0.000|0.667|0.000|1.333"),
+    ]),
+  ])
+}
