@@ -8,8 +8,17 @@ import ./record { Record }
 import ./sale { Sale }
 import ./search
 import ./search_model { Case }
+import ./sharing
 
-data Part { quantity: Int, price: Int, gross: Int, total: Int }
+// `total` is before the given amounts, as a Case's is.
+data Part {
+  quantity: Int,
+  price: Int,
+  gross: Int,
+  total: Int,
+  given_discount: Int = 0,
+  freight: Int = 0,
+}
 
 // One way to write a line.
 type Way = List<Part>
@@ -19,7 +28,9 @@ fn way_of(records: [Record]) -> Way {
     quantity: Int(each.quantity / number.step(1)),
     price: Int(each.unit_price / number.step(3)),
     gross: Int(each.gross / number.step(2)),
-    total: Int(each.total / number.step(2)),
+    total: Int((each.total + each.given_discount - each.freight) / number.step(2)),
+    given_discount: Int(each.given_discount / number.step(2)),
+    freight: Int(each.freight / number.step(2)),
   })
 }
 
@@ -40,15 +51,17 @@ table SaleRule       | source: Str {
 fn SaleRule.holds(self, parts: [Part]) -> Bool {
   products = parts.sum(each => each.quantity * each.price)
   gross = parts.sum(each => each.gross)
-  paid = parts.sum(each => each.total)
+  total = parts.sum(each => each.total)
+  given = parts.sum(each => each.given_discount)
+  paid = total - given + parts.sum(each => each.freight)
   match self {
     :few_records => parts.size <= 4
     :rounded_once => gross == (products + 50) / 100
     :paid_rounded_once => paid == (products + 50) / 100
     :nearly_exact => (gross * 100 - products).abs() <= 20
-    :no_net_surcharge => paid <= gross
+    :no_net_surcharge => total - given <= gross
     :adjustments_cancel => paid == gross
-    :little_adjustment => parts.sum(each => (each.gross - each.total).abs()) <= 5
+    :little_adjustment => given + parts.sum(each => (each.gross - each.total).abs()) <= 5
   }
 }
 
@@ -66,7 +79,19 @@ fn intrusion(line: Case, way: Way) -> (Int, Int, Int) {
   }
 }
 
-data SaleCase { lines: List<Case>, rules: List<SaleRule> }
+data SaleCase { lines: List<Case>, rules: List<SaleRule>, coupon: Int = 0, freight: Int = 0 }
+
+fn SaleCase.sale(self) -> Sale {
+  lines = @lines.map(case => case.line())
+  cent = number.step(2)
+  Sale {
+    id: "A1",
+    paid: lines.sum(line => line.total) + cent * (@freight - @coupon),
+    lines,
+    coupon: if @coupon > 0 { cent * @coupon } else { none },
+    freight: if @freight > 0 { cent * @freight } else { none },
+  }
+}
 
 fn SaleCase.passes(self, ways: [Way]) -> Bool {
   parts = ways.flat_map(way => copy way)
@@ -76,8 +101,7 @@ fn SaleCase.passes(self, ways: [Way]) -> Bool {
 // The repairs that the search finds for each line. search_model.tests judges that search.
 fn SaleCase.found(self) -> List<List<Way>> {
   profile = @lines[0].profile()
-  @lines.map(case => {
-    line = case.line()
+  sharing.share(@sale(), 2).lines.map(line => {
     search.all_plans(profile, line).map(plan => way_of(plan.records(line)))
   })
 }
@@ -122,9 +146,7 @@ fn last_stage(ways: [Way], found: [List<Way>]) -> Int {
 
 fn SaleCase.fitted(self) -> List<Way>? {
   profile = @lines[0].profile(@rules.map(rule => rule.source))
-  lines = @lines.map(case => case.line())
-  sale = Sale { id: "A1", paid: lines.sum(line => line.total), lines }
-  invoice = fit.fit(profile, sale) catch _ { return none }
+  invoice = fit.fit(profile, @sale()) catch _ { return none }
   invoice.rows.chunks_by(row => row.line_number).map(rows => way_of(rows.map(row => row.record)))
 }
 
@@ -145,10 +167,27 @@ fn draw(edit rng: random.Rng, size: Int) -> SaleCase {
 
 test "a short sale is fitted if its repairs can pass together, and none could be gentler" {
   set_time_limit(120s)
+  compare_short_sales(draw)
+}
+
+test "so is a short sale with discounts, a coupon or freight" {
+  set_time_limit(120s)
+  compare_short_sales(draw_with_given_amounts)
+}
+
+// The amounts are a few cents each, so that repairs can still make up for them in an equation.
+fn draw_with_given_amounts(edit rng: random.Rng, size: Int) -> SaleCase {
+  var case = draw(edit rng, size)
+  for edit line in case.lines { line.discount = min(rng.below(2), line.total) }
+  total = case.lines.sum(line => line.total - line.discount)
+  SaleCase { ..case, coupon: min(rng.below(4), total), freight: min(rng.below(4), total) }
+}
+
+fn compare_short_sales<E>(draw_sale: fn(edit random.Rng, Int) -> SaleCase fails E) {
   var rng = random.new(1), balanced = 0, unfixable = 0
   for _ in 0..6_000 {
     size = 1 + rng.below(4)
-    case = draw(edit rng, size)
+    case = draw_sale(edit rng, size)
     found = case.found()
     combinations = combinations_of(found)
     passing = combinations.filter(ways => case.passes(ways))

@@ -96,6 +96,7 @@ test "any sale is fitted or reported, whatever its sizes and the profile's" (
   limits: [repairs.Limit; 3],
   max_price_decimals: number.Decimals,
   listed: [(Number, Number, i8); 2],
+  amounts: [Number; 3],
 ) {
   equations = profile_of(
     sim.one_of([samples.rounded, samples.truncated, samples.within_a_cent, "total = gross"]),
@@ -126,5 +127,19 @@ test "any sale is fitted or reported, whatever its sizes and the profile's" (
     given.lines.push(Line { ..samples.line_of("1 x 1 = 1"), quantity, unit_price, total })
     given.paid = Number.of(given.lines.sum(line => line.total)) else 0
     _ = fit(profile, given) catch _ {}
+    _ = fit(
+      profile,
+      with_amounts(given, amounts.map(each => cut(each, profile.amount.decimals))),
+    ) catch _ {}
   }
+}
+
+// Gives the sale as much of a discount, a coupon and freight as it can have.
+fn with_amounts(take sale: Sale, amounts: [Number]) -> Sale {
+  discount = min(amounts[0], sale.lines[0].total)
+  sale.lines[0].discount = discount
+  sale.lines[0].total -= discount
+  total = sale.lines.sum(line => line.total)
+  (coupon, freight) = (min(amounts[1], total), amounts[2])
+  Sale { ..sale, coupon, freight, paid: Number.of(total - coupon + freight) else 0 }
 }

@@ -33,13 +33,14 @@ pub data Case {
   rule: Rule,
   quantity: Int,
   price: Int,
-  total: Int,
+  total: Int,  // before the line's own discount, so this is what repairs aim at
   max_change: Int,
   has_extra_digit: Bool,
   may_split: Bool,
   max_discount: Int,
   max_surcharge: Int,
   may_be_free: Bool = true,
+  discount: Int = 0,
 }
 
 // What matters about a repair. Two that are equally intrusive have the same outcome.
@@ -134,9 +135,9 @@ pub fn Case.profile(self, sale_rules: [Str] = []) -> Profile {
 }
 
 pub fn Case.line(self) -> Line {
-  samples.line_of(
-    "{decimal.text(@quantity, 1)} x {decimal.text(@price, 3)} = {decimal.text(@total, 2)}"
-  )
+  var written = "{decimal.text(@quantity, 1)} x {decimal.text(@price, 3)}"
+  if @discount > 0 { written.add(" - {decimal.text(@discount, 2)}") }
+  samples.line_of("{written} = {decimal.text(@total - @discount, 2)}")
 }
 
 fn Case.searched(self, amount_decimals: number.Decimals = 2) -> Outcome {
@@ -211,6 +212,16 @@ test "a line that's free or nearly so gets its least intrusive repair, if no pri
       may_be_free: false,
     }
 
+    expect (case, case.searched()) == (case, case.model())
+  }
+}
+
+test "a line with a discount of its own gets its least intrusive repair too" {
+  set_time_limit(120s)
+  var rng = random.new(4)
+  for _ in 0..10_000 {
+    var case = draw(edit rng)
+    case.discount = if rng.below(4) == 0 { case.total } else { rng.below(case.total + 1) }
     expect (case, case.searched()) == (case, case.model())
   }
 }

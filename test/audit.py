@@ -12,6 +12,7 @@ from collections import Counter
 from fractions import Fraction
 
 AMOUNTS = ["gross", "discount", "surcharge", "total"]
+GIVEN = ["given_discount", "freight"]
 rng = random.Random(1)
 
 
@@ -53,7 +54,43 @@ def allowance(limit, base):
     return Fraction(limit.get("amount", 0)) + base * Fraction(limit.get("percent", 0)) / 100
 
 
-def audit_line(profile, line, records):
+def shares(amount, weights, cent):
+    whole = sum(weights)
+    exact = [amount * weight / whole if amount else 0 for weight in weights]
+    rounded = [share - share % cent for share in exact]
+    by_remainder = sorted(range(len(exact)), key=lambda at: -(exact[at] % cent))
+    for at in by_remainder[: int((amount - sum(rounded)) / cent)]:
+        rounded[at] += cent
+    return rounded
+
+
+def line_shares(amount, lines, cent):
+    totals = {}
+    for line in lines:
+        totals.setdefault(line["tax_category"], []).append(Fraction(line["total"]))
+    by_category = shares(amount, [sum(each) for each in totals.values()], cent)
+    parts = {name: iter(shares(share, totals[name], cent)) for name, share in zip(totals, by_category)}
+    return [next(parts[line["tax_category"]]) for line in lines]
+
+
+def given_amounts(sale, cent):
+    """Returns what each line's records have to add up to. A sale without the keys prints none."""
+    lines = sale["lines"]
+    if not ("coupon" in sale or "freight" in sale or any("discount" in line for line in lines)):
+        return [{} for _ in lines]
+    coupons = line_shares(Fraction(sale.get("coupon", 0)), lines, cent)
+    freights = line_shares(Fraction(sale.get("freight", 0)), lines, cent)
+    return [
+        {"given_discount": Fraction(line.get("discount", 0)) + coupon, "freight": freight}
+        for line, coupon, freight in zip(lines, coupons, freights)
+    ]
+
+
+def cent_of(fields):
+    return Fraction(1, 10 ** fields["amount"]["decimals"])
+
+
+def audit_line(profile, line, given, records):
     """Returns the values of the line's records."""
     fields, repairs = profile["fields"], profile["repairs"]
     listed, quantity = Fraction(line["unit_price"]), Fraction(line["quantity"])
@@ -61,22 +98,30 @@ def audit_line(profile, line, records):
     for record in records:
         assert (record["item"], record["tax_category"]) == (line["item"], line["tax_category"])
         row = {name: read_field(record[name], fields["amount"]) for name in AMOUNTS}
+        assert list(record)[8:] == ["surcharge", *given, "total"]
+        for name in GIVEN:
+            row[name] = read_field(record[name], fields["amount"]) if given else 0
         row["quantity"] = read_field(record["quantity"], fields["quantity"])
         row["unit_price"] = read_field(
             record["unit_price"], fields["unit_price"], repairs["max_price_decimals"]
         )
-        assert row["total"] == row["gross"] - row["discount"] + row["surcharge"]
+        assert row["total"] == row["gross"] - row["discount"] + row["surcharge"] + row["freight"]
         assert abs(row["unit_price"] - listed) <= allowance(repairs["max_price_change"], listed)
-        for name in ["discount", "surcharge"]:
-            assert row[name] <= allowance(repairs.get(f"max_{name}", {}), row["total"])
-            assert (row[name] > 0) == (record["repair"] == name)
+        adjustments = {"discount": row["discount"] - row["given_discount"], "surcharge": row["surcharge"]}
+        for name, size in adjustments.items():
+            assert 0 <= size <= allowance(repairs.get(f"max_{name}", {}), Fraction(line["total"]))
+            assert (size > 0) == (record["repair"] == name)
         assert (len(records) > 1) == (record["repair"] == "split")
         assert record["repair"] != "unchanged" or row["unit_price"] == listed
         assert row["quantity"] > 0 and (quantity % 1 or not row["quantity"] % 1)
         rows.append(row)
 
     assert sum(row["quantity"] for row in rows) == quantity
-    assert sum(row["total"] for row in rows) == Fraction(line["total"])
+    gross = Fraction(line["total"]) + Fraction(line.get("discount", 0))
+    assert sum(row["total"] + row["given_discount"] - row["freight"] for row in rows) == gross
+    weights = [row["gross"] for row in rows] if len(rows) > 1 else [1]
+    for name, amount in given.items():
+        assert [row[name] for row in rows] == shares(amount, weights, cent_of(fields))
     if len(rows) > 1:
         low, high = rows
         steps = [Fraction(1, 10**decimals) for decimals in range(16)]
@@ -112,7 +157,8 @@ def run(profile, sales):
         for record in invoice["records"]:
             by_line[record["line"] - 1].append(record)
             counts[record["repair"]] += 1
-        rows = [row for pair in zip(sale["lines"], by_line) for row in audit_line(profile, *pair)]
+        lines = zip(sale["lines"], given_amounts(sale, cent_of(profile["fields"])), by_line)
+        rows = [row for each in lines for row in audit_line(profile, *each)]
         assert all(eval(each, FUNCTIONS, row) for each in record_equations for row in rows), invoice
 
         paid = read_field(invoice["paid"], profile["fields"]["amount"])
@@ -141,6 +187,25 @@ def draw_sale(id, fields, line_count, digits):
     return {"id": str(id), "paid": printed(paid, cents), "lines": lines}
 
 
+def with_given_amounts(sale, fields):
+    """Adds some of the three keys. Each is nothing, a few cents, any part of a total or all of it."""
+    cents, cent = fields["amount"]["decimals"], cent_of(fields)
+
+    def part_of(total):
+        most = int(total / cent)
+        return cent * rng.choice([0, min(rng.randint(1, 5), most), rng.randint(0, most), most])
+
+    for line in sale["lines"]:
+        if rng.random() < 0.4:
+            discount = part_of(Fraction(line["total"]))
+            line["total"] = printed(Fraction(line["total"]) - discount, cents)
+            line["discount"] = printed(discount, cents)
+    total = sum(Fraction(line["total"]) for line in sale["lines"])
+    amounts = {name: part_of(total) for name in ["coupon", "freight"] if rng.random() < 0.7}
+    amounts["paid"] = total - amounts.get("coupon", 0) + amounts.get("freight", 0)
+    return {**sale, **{name: printed(amount, cents) for name, amount in amounts.items()}}
+
+
 def draw_profile():
     def field():
         decimals = rng.choice([0, 2, 2, 3, 4, 10, 15])
@@ -159,7 +224,7 @@ def draw_profile():
         f"unit_price = round(gross / quantity, {decimals})",
     ]
     sale_rules = [
-        "paid = sum(gross) - sum(discount) + sum(surcharge)",
+        "paid = sum(gross) - sum(discount) + sum(surcharge) + sum(freight)",
         f"sum(gross) = round(sum(quantity * unit_price), {cents})",
         "sum(1) <= 4",
         "sum(surcharge) <= sum(discount)",
@@ -178,14 +243,16 @@ def draw_profile():
     }
 
 
-def audit_random_profiles():
+def audit_random_profiles(has_given_amounts):
     counts = Counter()
     for _ in range(150):
         profile = draw_profile()
         fields = profile["fields"]
         sales = [draw_sale(id, fields, rng.randint(1, 4), rng.choice([1, 3, 8])) for id in range(30)]
+        if has_given_amounts:
+            sales = [with_given_amounts(sale, fields) for sale in sales]
         counts += run(profile, sales)[0]
-    print("random profiles:", dict(counts))
+    print("with given amounts:" if has_given_amounts else "random profiles:", dict(counts))
     assert len(counts) == 6 and min(counts.values()) > 100
 
 
@@ -222,6 +289,17 @@ def audit_large_runs():
     print(f"a hopeless sum of 990 quotients: {seconds:.1f} s")
     assert counts["unfixable"] == 1 and seconds < 6
 
+    # Sharing mustn't take a pass over the lines for each category.
+    sale = draw_sale(0, fields, 15_000, 2)
+    for number, line in enumerate(sale["lines"]):
+        line["tax_category"] = f"category {number % 10_000}"
+    sale.update(coupon="12345.67", freight="89.01")
+    sale["paid"] = printed(Fraction(sale["paid"]) - Fraction("12256.66"), 2)
+    counts, seconds = run({**profile, "sale_equations": []}, [sale])
+    print(f"a coupon and freight over 10,000 categories: {seconds:.1f} s")
+    assert counts["unfixable"] == 0 and seconds < 6
 
-audit_random_profiles()
+
+audit_random_profiles(has_given_amounts=False)
 audit_large_runs()
+audit_random_profiles(has_given_amounts=True)
