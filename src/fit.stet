@@ -2,7 +2,7 @@
 import ./balance
 import ./invoice { Invoice }
 import ./number { Number }
-import ./plan { Plan, work_together, written_up_to }
+import ./plan { Plan, listed_plan, work_together, written_up_to }
 import ./profile { Field, Profile }
 import ./record { Record }
 import ./sale { Line, Sale }
@@ -16,6 +16,17 @@ fn Unfixable.in_line(self, at: Size, line: Line) -> Unfixable {
 }
 
 pub fn fit(profile: Profile, sale: Sale) -> Invoice fails Unfixable {
+  claim if succeeds {
+    invoice.is_right(result, sharing.share(sale, profile.amount.decimals), profile)
+  }
+
+  // A sale that already passes is never reported, and none of its numbers change.
+  claim if has_sound_amounts(profile, sale)
+      and sharing.share(sale, profile.amount.decimals) returns shared
+      and passes_as_listed(profile, shared) {
+    succeeds and is_as_listed(result, shared)
+  }
+
   check_field("the amount paid", sale.paid, profile.amount)
   if sale.has_given_amounts() { check_shareable(profile, sale) }
   check_lines_add_up(profile, sale)
@@ -24,15 +35,10 @@ pub fn fit(profile: Profile, sale: Sale) -> Invoice fails Unfixable {
 
 fn fit_shared(profile: Profile, sale: Sale) -> Invoice {
   proved require sale.amount_due() == sale.paid, profile.amount.can_hold(sale.paid)
+  proved require sharing.is_fair(sale, profile.amount.decimals)
 
   claim if succeeds { invoice.is_right(result, sale, profile) }
-
-  // A sale that already passes is never reported, and none of its numbers change.
-  claim if passes_as_listed(profile, sale) {
-    succeeds
-      and result.rows.map(row => row.record)
-        == written_up_to(sale.lines.size, sale.lines, as_listed(sale))
-  }
+  claim if passes_as_listed(profile, sale) { succeeds and is_as_listed(result, sale) }
 
   // The final check never refuses what the search chose.
   claim every invoice.issue(_, _, _) returned issued { issued is not none }
@@ -59,17 +65,29 @@ fn fit_shared(profile: Profile, sale: Sale) -> Invoice {
   invoice.issue(profile, sale, plans) else panic("the search chose a plan that isn't acceptable")
 }
 
-// This doesn't call `Plan.as_listed`, since a slip there would then change the claim too.
-spec fn as_listed(sale: Sale) -> [Plan] {
-  sale.lines.map(
-    line => Plan.whole(line.unit_price, Number.of(line.total + line.own_discount()) else 0)
-  )
-}
+spec fn as_listed(sale: Sale) -> [Plan] { sale.lines.map(line => listed_plan(line)) }
 
 spec fn passes_as_listed(profile: Profile, sale: Sale) -> Bool {
-  sale.lines.sum(line => line.total) == sale.paid
-    and profile.amount.can_hold(sale.paid)
+  (every line in sale.lines { amounts_fit(profile, line) })
     and work_together(as_listed(sale), profile, sale)
+}
+
+spec fn is_as_listed(fitted: Invoice, sale: Sale) -> Bool {
+  fitted.rows.map(row => row.record) == written_up_to(sale.lines.size, sale.lines, as_listed(sale))
+}
+
+spec fn amounts_fit(profile: Profile, line: Line) -> Bool {
+  profile.amount.can_hold(line.total) and profile.amount.can_hold(line.own_discount())
+}
+
+spec fn has_sound_amounts(profile: Profile, sale: Sale) -> Bool {
+  (coupon, freight) = (sale.coupon else 0, sale.freight else 0)
+  total = sale.lines.sum(line => line.total)
+  total - coupon + freight == sale.paid
+    and coupon <= total
+    and (freight == 0 or total > 0)
+    and (every amount in [sale.paid, coupon, freight] { profile.amount.can_hold(amount) })
+    and every line in sale.lines { amounts_fit(profile, line) }
 }
 
 fn all_records(sale: Sale, plans: [Plan]) -> List<Record> {
@@ -132,7 +150,9 @@ fn check_lines_add_up(profile: Profile, sale: Sale) {
 
 fn fit_line(profile: Profile, line: Line) -> Plan {
   claim if succeeds { result.works(profile, line) }
-  claim if Plan.as_listed(line).works(profile, line) { succeeds and result == Plan.as_listed(line) }
+  claim if amounts_fit(profile, line) and listed_plan(line).works(profile, line) {
+    succeeds and result == listed_plan(line)
+  }
 
   check_field("the quantity", line.quantity, profile.quantity)
   check_field("the total", line.total, profile.amount)

@@ -41,6 +41,8 @@ pub fn Grid.nearest_accepted(
   exact: Fraction,
   accepts: fn(Number) -> Bool,
 ) -> Number? {
+  claim if result is some(value) { accepts(value) }
+
   var refused = @snap(wanted, :half_up)
   if accepts(refused) { return refused }
 

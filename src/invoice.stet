@@ -3,6 +3,7 @@ import ./plan { Plan, Repair, is_permitted, work_together, written_up_to }
 import ./profile { Profile }
 import ./record { Record }
 import ./sale { Line, Sale }
+import ./sharing { coupon_of, freight_of, is_proportional }
 import ./number { Number }
 
 pub data Row {
@@ -23,6 +24,7 @@ pub type Invoice {
 // Writes each line by its plan. Returns none unless the profile accepts the result.
 pub fn issue(profile: Profile, sale: Sale, plans: [Plan]) -> Invoice? {
   require plans.size == sale.lines.size
+  proved require sharing.is_fair(sale, profile.amount.decimals)
 
   claim if result is some(invoice) { is_right(invoice, sale, profile) }
   claim if result is some(invoice) {
@@ -39,6 +41,7 @@ pub fn issue(profile: Profile, sale: Sale, plans: [Plan]) -> Invoice? {
     if not plans[at].is_acceptable(profile, line) { return none }
   }
 
+  proof charges_add_up(sale.lines)
   rows = all_rows(profile, sale.lines, plans)
   prove every row in rows { profile.is_valid(row.record) } by {
     spec at = row.line_number - 1
@@ -56,6 +59,7 @@ pub fn issue(profile: Profile, sale: Sale, plans: [Plan]) -> Invoice? {
 // Rules 1 to 5 of NOTES.md.
 pub spec fn is_right(invoice: Invoice, sale: Sale, profile: Profile) -> Bool {
   is_faithful(invoice, sale)
+    and keeps_given_amounts(invoice, sale, profile)
     and fits_fields(invoice, profile)
     and passes_equations(invoice, profile)
     and has_permitted_repairs(invoice, sale, profile)
@@ -83,6 +87,21 @@ spec fn is_faithful(invoice: Invoice, sale: Sale) -> Bool {
     })
     and every category: Text {
       billed_value(invoice.rows, category) == sold_value(sale.lines, category)
+    }
+}
+
+// This reads the records and the supplied amounts, and not the lines' shares.
+spec fn keeps_given_amounts(invoice: Invoice, sale: Sale, profile: Profile) -> Bool {
+  (rows, lines, decimals) = (invoice.rows, sale.lines, profile.amount.decimals)
+  (coupon, freight) = (sale.coupon else 0, sale.freight else 0)
+  rows.sum(row => row.record.given_discount) == lines.sum(line => line.own_discount()) + coupon
+    and rows.sum(row => row.record.freight) == freight
+    and (invoice.has_given_amounts
+      or every row in rows { row.record.given_discount == 0 and row.record.freight == 0 })
+    and every category: Text {
+      billed_coupon = billed_discount(rows, category) - sold_discount(lines, category)
+      is_proportional(billed_coupon, coupon, lines, category, decimals)
+        and is_proportional(billed_freight(rows, category), freight, lines, category, decimals)
     }
 }
 
@@ -126,6 +145,36 @@ spec fn sold_value(lines: [Line], category: Text) -> Int {
   lines.sum(line => if line.tax_category == category { line.charge() } else { 0 })
 }
 
+spec fn billed_discount(rows: [Row], category: Text) -> Int {
+  rows.sum(row => if row.tax_category == category { row.record.given_discount } else { 0 })
+}
+
+spec fn sold_discount(lines: [Line], category: Text) -> Int {
+  lines.sum(line => if line.tax_category == category { line.own_discount() } else { 0 })
+}
+
+spec fn billed_freight(rows: [Row], category: Text) -> Int {
+  rows.sum(row => if row.tax_category == category { row.record.freight } else { 0 })
+}
+
+// Whether the rows have these lines' given amounts, in all and in each category.
+spec fn carry_given_amounts(rows: [Row], lines: [Line]) -> Bool {
+  rows.sum(row => row.record.given_discount)
+      == lines.sum(line => line.own_discount()) + lines.sum(line => line.coupon_share)
+    and rows.sum(row => row.record.freight) == lines.sum(line => line.freight_share)
+    and every category: Text {
+      billed_discount(rows, category) == sold_discount(lines, category) + coupon_of(lines, category)
+        and billed_freight(rows, category) == freight_of(lines, category)
+    }
+}
+
+proof fn charges_add_up(lines: [Line]) {
+  claim lines.sum(line => line.charge())
+    == lines.sum(line => line.total)
+      - lines.sum(line => line.coupon_share)
+      + lines.sum(line => line.freight_share)
+}
+
 fn all_rows(profile: Profile, lines: [Line], plans: [Plan]) -> List<Row> {
   claim result.sum(row => row.record.total) == lines.sum(line => line.charge())
   claim every item: Text { billed_quantity(result, item) == sold_quantity(lines, item) }
@@ -133,6 +182,7 @@ fn all_rows(profile: Profile, lines: [Line], plans: [Plan]) -> List<Row> {
     billed_value(result, category) == sold_value(lines, category)
   }
 
+  claim carry_given_amounts(result, lines)
   claim result.map(row => row.record) == written_up_to(lines.size, lines, plans)
   claim every row in result { 1 <= row.line_number <= lines.size }
   claim every at, line in lines {
@@ -141,6 +191,7 @@ fn all_rows(profile: Profile, lines: [Line], plans: [Plan]) -> List<Row> {
 
   var rows = List<Row>()
   for at, line in lines {
+    invariant carry_given_amounts(rows, lines[..at])
     invariant rows.map(row => row.record) == written_up_to(at, lines, plans)
     invariant every row in rows { 1 <= row.line_number <= at }
     invariant every done in 0..at {
@@ -155,6 +206,7 @@ fn all_rows(profile: Profile, lines: [Line], plans: [Plan]) -> List<Row> {
 
 fn line_rows(profile: Profile, line_number: Int, line: Line, plan: Plan) -> List<Row> {
   claim keeps_line(result, line)
+  claim carry_given_amounts(result, [line])
   claim result.map(row => row.record) == plan.written(line)
   claim every row in result {
     row.line_number == line_number and row.repair == plan.repair(profile, line)

@@ -12,6 +12,7 @@ import ./invoice { is_right }
 import ./output
 import ./profile { BadEquation, Profile }
 import ./sale
+import ./sharing
 
 // Fits sales to an invoice format's fields and equations, without changing what was paid.
 data Options {
@@ -103,7 +104,7 @@ fn printed_invoice(rules: Profile, line: [u8]) -> Text {
   claim if succeeds {
     sale.read(line) returns given
       and fit.fit(rules, given) returns fitted
-      and is_right(fitted, given, rules)
+      and is_right(fitted, sharing.share(given, rules.amount.decimals), rules)
       and json.try_decode<output.PrintedInvoice>(result) is some(printed)
       and output.shows_invoice(rules, printed, fitted)
   }

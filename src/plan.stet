@@ -16,6 +16,12 @@ pub data Split { low_price: Number, decimals: Decimals, high_quantity: Number, h
 // The plan that repeats what the sale says.
 pub fn Plan.as_listed(line: Line) -> Plan { :whole(line.unit_price, line.gross()) }
 
+// The same, for claims. It doesn't call `Plan.as_listed`, or a slip there would change them too.
+pub spec fn listed_plan(line: Line) -> Plan {
+  // No plan works for a gross that's too large for a Number.
+  :whole(line.unit_price, Number.of(line.total + (line.discount else 0)) else 0)
+}
+
 pub fn Plan.records(self, line: Line) -> List<Record> {
   claim result.sum(each => each.quantity) == line.quantity
   claim result.sum(each => each.total) == line.charge()

@@ -38,6 +38,9 @@ pub type Record {
 
 // Any difference between `gross` and the target's becomes an explicit discount or surcharge.
 pub fn Record.new(quantity: Number, unit_price: Number, gross: Number, target: Target) -> Record {
+  claim (result.quantity, result.unit_price, result.gross) == (quantity, unit_price, gross)
+  claim (result.given_discount, result.freight) == (target.given_discount, target.freight)
+
   Record {
     quantity,
     unit_price,

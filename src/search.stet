@@ -4,7 +4,7 @@ import ./apportion
 import ./fraction { Fraction }
 import ./grid { Grid }
 import ./number { Decimals, Number }
-import ./plan { Plan, Split }
+import ./plan { Plan, Split, listed_plan }
 import ./profile { Field, Profile }
 import ./record { Target }
 import ./sale { Line }
@@ -50,12 +50,12 @@ fn attempts(profile: Profile) -> List<Attempt> {
 
 pub fn gentlest_plan(profile: Profile, line: Line) -> Plan? {
   claim if result is some(plan) { plan.works(profile, line) }
-  claim if Plan.as_listed(line).works(profile, line) { result == some(Plan.as_listed(line)) }
+  claim if listed_plan(line).works(profile, line) { result == some(listed_plan(line)) }
 
   search = Search { profile, line }
   for at, attempt in attempts(profile) {
     // A line that passes as it was listed gets no further than the first attempt.
-    invariant at == 0 or not Plan.as_listed(line).works(profile, line)
+    invariant at == 0 or not listed_plan(line).works(profile, line)
 
     if search.run(attempt) is some(plan) { return plan }
   }
@@ -80,8 +80,8 @@ pub fn all_plans(profile: Profile, line: Line) -> List<Plan> {
 type Search { profile: read Profile, line: read Line }
 
 fn Search.run(self, attempt: Attempt) -> Plan? {
-  claim if attempt is :as_listed and Plan.as_listed(@line).works(@profile, @line) {
-    result == some(Plan.as_listed(@line))
+  claim if attempt is :as_listed and listed_plan(@line).works(@profile, @line) {
+    result == some(listed_plan(@line))
   }
 
   claim if result is some(plan) { plan.works(@profile, @line) }
@@ -123,12 +123,9 @@ fn Search.price_near(self, wanted: Fraction, decimals: Decimals) -> Plan? {
   claim if result is some(plan) { plan.works(@profile, @line) }
 
   prices = try @prices(decimals)
-  price = try prices.nearest_accepted(
-    wanted,
-    @exact_price(),
-    each => @accepts(:whole(each, @line.gross())),
-  )
-  :whole(price, @line.gross())
+  gross: Number = @line.gross()
+  price = try prices.nearest_accepted(wanted, @exact_price(), each => @accepts(:whole(each, gross)))
+  :whole(price, gross)
 }
 
 fn Search.split(self, decimals: Decimals) -> Plan? {
