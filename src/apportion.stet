@@ -88,9 +88,6 @@ proof fn has_remainder(sorted: [i128], whole: Int, leftover: Int, place: Int) {
   require every remainder in sorted { 0 <= remainder < whole }
   require every later in place..sorted.size { sorted[later] <= sorted[place] }
   claim sorted[place] > 0
-
-  sum_bounds(sorted[..place], each => each, 0, whole)
-  sum_bounds(sorted[place..], each => each, 0, sorted[place])
 }
 
 // The quotient and the remainder of `cents * weight / whole`.

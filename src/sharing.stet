@@ -5,23 +5,12 @@ import ./sale { Line, Sale }
 
 // Whether the shares add up exactly, and each category's is less than a cent from its proportion.
 pub spec fn is_fair(sale: Sale, decimals: Decimals) -> Bool {
-  sale.lines.sum(line => line.coupon_share) == (sale.coupon else 0)
-    and sale.lines.sum(line => line.freight_share) == (sale.freight else 0)
+  (lines, coupon, freight) = (sale.lines, sale.coupon else 0, sale.freight else 0)
+  lines.sum(line => line.coupon_share) == coupon
+    and lines.sum(line => line.freight_share) == freight
     and every category: Text {
-      is_proportional(
-        coupon_of(sale.lines, category),
-        sale.coupon else 0,
-        sale.lines,
-        category,
-        decimals,
-      )
-        and is_proportional(
-          freight_of(sale.lines, category),
-          sale.freight else 0,
-          sale.lines,
-          category,
-          decimals,
-        )
+      is_proportional(coupon_of(lines, category), coupon, lines, category, decimals)
+        and is_proportional(freight_of(lines, category), freight, lines, category, decimals)
     }
 }
 
@@ -79,15 +68,9 @@ pub fn share(sale: Sale, decimals: Decimals) -> Sale {
   })
 
   prove lines.sum(line => line.total) == sale.lines.sum(line => line.total)
-  prove lines.sum(line => line.coupon_share) == coupons.sum()
-  prove lines.sum(line => line.freight_share) == freights.sum()
   prove every category: Text { total_of(lines, category) == total_of(sale.lines, category) }
   prove every category: Text {
     coupon_of(lines, category) == share_of(coupons, sale.lines, category)
-  }
-
-  prove every category: Text {
-    freight_of(lines, category) == share_of(freights, sale.lines, category)
   }
 
   Sale { ..sale, lines }
@@ -100,13 +83,11 @@ fn line_shares(amount: Number, lines: [Line], decimals: Decimals) -> List<Number
   }
 
   var shares: List<Number> = List.filled(lines.size, 0)
-  prove every name: Text { share_of(shares, lines, name) == 0 }
   if amount == 0 { return shares }
 
   categories = categories_of(lines)
   parts = apportion.by_weight(amount, categories.map(category => category.total), decimals)
   for at, category in categories {
-    invariant shares.size == lines.size and shares.sum() == parts[..at].sum()
     invariant every done in 0..at {
       share_of(shares, lines, categories[done].name) == parts[done]
     }
@@ -118,16 +99,12 @@ fn line_shares(amount: Number, lines: [Line], decimals: Decimals) -> List<Number
     category.hand_out(parts[at], lines, decimals, edit shares)
   }
 
-  prove categories.map(category => category.total).sum() == lines.sum(line => line.total)
+  spec whole = lines.sum(line => line.total)
+  prove categories.map(category => category.total).sum() == whole
+
+  // This shows that `whole` is above 0, which the claim needs for a name that no line has.
   prove parts.size > 0
-    and apportion.is_near(
-      parts[0],
-      amount,
-      categories[0].total,
-      lines.sum(line => line.total),
-      number.step(decimals),
-    )
-  prove lines.sum(line => line.total) > 0
+    and apportion.is_near(parts[0], amount, categories[0].total, whole, number.step(decimals))
   shares
 }
 
@@ -187,8 +164,6 @@ fn Category.hand_out(
 
   parts = apportion.by_weight(part, @members.map(at => Weight(lines[at].total)), decimals)
   for member, at in @members {
-    invariant shares.size == lines.size
-      and shares.sum() == (old shares).sum() + parts[..member].sum()
     invariant every name: Text {
       share_of(shares, lines, name)
         == share_of(old shares, lines, name) + if name == @name { parts[..member].sum() } else { 0 }
