@@ -14,14 +14,15 @@ to exactly what the customer paid, using the least intrusive repair that it find
 | 300 at 0.33 for 100.00 | `split` | 200 × 0.33 and 100 × 0.34 |
 | 1 at 19.99 for 19.90 | `discount` | 1 × 19.99, less 0.09 |
 | 1 at 5.00 for 50.00 | none is permitted | reported as unfixable |
+| 2 at 15.00, and 1 at 80.00 less 10.00, with a coupon of 10.00 and freight of 7.00 | `unchanged` | 2 × 15.00, less 3.00, plus 2.10, and 1 × 80.00, less 17.00, plus 4.90 |
 
 Invoices go to standard output. Every other sale is reported on standard error, with its input line
 and the reason. The exit code is 0 if all were fitted, 1 if any was reported, 2 for a bad profile,
 option or file, and 3 if the output couldn't be written.
 
 ## Sales and invoices
-Give one JSON sale on each line, in a file or on standard input. Every key is required. A number may
-be quoted or not, and can have up to 18 digits before its point and 15 after it.
+Give one JSON sale on each line, in a file or on standard input. Every key here is required. A number
+may be quoted or not, and can have up to 18 digits before its point and 15 after it.
 
     {"id": "7", "paid": "10.00", "lines": [{"item": "Pão", "tax_category": "ICMS 7", "quantity": "3", "unit_price": "3.33", "total": "10.00"}]}
 
@@ -30,6 +31,23 @@ Each invoice is one line too. In a record, `line` is the sale's line that it cam
 
     {"id":"7","paid":"10.00","records":[{"line":1,"item":"Pão","tax_category":"ICMS 7","repair":"price","quantity":"3.0000","unit_price":"3.332","gross":"10.00","discount":"0.00","surcharge":"0.00","total":"10.00"}]}
 
+### Discounts, coupons and freight
+A line may have a `discount`, which is already taken off its `total`. A sale may have a `coupon` and
+`freight`, which are in no line's `total`. `paid` has to be the lines' totals, less the coupon, plus the
+freight. The sale is reported if it isn't, if the coupon exceeds those totals, if freight is above 0 and
+every total is 0, or if one of these amounts doesn't fit the amount's field.
+
+The coupon and the freight are each shared in proportion to the lines' totals, first between tax
+categories and then between each category's lines. Shares are rounded down to a cent, which is the
+amount field's smallest step. Leftover cents go to the largest remainders, and a tie goes to the first
+in the sale. A split shares its line's amounts in the same way, by its two records' gross.
+
+If a sale has any of the three keys, even as 0, its records have `given_discount` and `freight` just
+before `total`. The given discount is the line's own plus its share of the coupon. `discount` is that
+plus any repair's, and `total` is `gross - discount + surcharge + freight`. Given amounts aren't
+repairs, so they need no permission, count toward no limit and don't change the `repair` label. But
+the equations do see them, so one such as `paid = sum(gross)` has to be rewritten to allow for them.
+
 ## The profile
 Start from [examples/profile.json](examples/profile.json), which is an illustration and not any tax
 authority's rules.
@@ -37,7 +55,7 @@ authority's rules.
 | Key | Meaning |
 |-|-|
 | `fields` | The `whole_digits` and `decimals` of `quantity`, `unit_price` and `amount`, which is all other money. |
-| `record_equations` | What each record has to pass. They can use `quantity`, `unit_price`, `gross`, `discount`, `surcharge` and `total`. |
+| `record_equations` | What each record has to pass. They can use `quantity`, `unit_price`, `gross`, `discount`, `surcharge`, `given_discount`, `freight` and `total`. An amount that isn't printed is 0. |
 | `sale_equations` | Optional. They can use `paid`, and `sum(…)` of anything about a record. `sum(1)` counts records. |
 | `repairs.max_price_change` | How far any price may be from the listed one. `{}` keeps every price as it is. |
 | `repairs.max_price_decimals` | Optional. Permits extra price digits, up to this many decimals. |
@@ -45,7 +63,7 @@ authority's rules.
 | `repairs.max_discount`, `repairs.max_surcharge` | Optional. Each permits that adjustment, up to this much on a line. |
 
 A limit is an `amount` plus a `percent` of the listed price, or for an adjustment, of the line's
-total. Either can be left out.
+supplied total. Either can be left out.
 
 An equation compares two sides by `=`, `<`, `<=`, `>` or `>=`. It can use `+ - * /`, parentheses,
 `abs(x)`, and `round(x, 2)` (ties go away from zero), `round_even(x, 2)` or `truncate(x, 2)`. The
@@ -53,7 +71,8 @@ arithmetic is exact, and an equation that divides by zero fails. For a tolerance
 `abs(gross - quantity * unit_price) <= 0.01`.
 
 ## Which repair is chosen
-Each line gets the first of these that's permitted and passes.
+A line's gross should come to its total plus its own discount. It gets the first of these that's
+permitted and passes.
 1. The line as it was listed, with extra digits if its price has them.
 2. Another price, with the fewest decimals and then the smallest change.
 3. A split, with the fewest decimals in its prices and then in its quantities.
@@ -69,35 +88,43 @@ So "unfixable" means that no repair was found, not that none exists.
 ## How sure this is
 **Proved** of every invoice, from the sale and the profile as they were read to the bytes that are
 written:
-- The records' totals add up to the amount paid. Each line keeps its own quantity, total, item and
-  tax category, so nothing moves between items or categories.
+- The records' totals add up to the amount paid. Each line keeps its own quantity, item and tax
+  category, and its total changes only by its shares of the coupon and the freight. So no repair moves
+  anything between lines or categories.
+- The given discounts add up to exactly the sale's discounts and coupon, and the freight to the sale's
+  freight. Each tax category's share of either is less than a cent from its exact proportion.
 - Every record equation and sale equation, as it was parsed, is true in exact rational numbers.
   src/meaning.stet says what an equation means, and the evaluator is proved to agree. It uses the
   library's unproved gcd, whose answer is checked on every call.
 - Each line's records are the repair that they're labeled with. Prices, discounts and surcharges stay
-  within their limits. A split is one that the profile permits, is between adjacent prices, and cuts
-  a whole quantity only into whole ones.
-- The printed digits are exactly those values. No number is longer than its field, apart from the
-  extra price digits that are permitted and needed.
+  within their limits. A split is one that the profile permits, is between adjacent prices, cuts a
+  whole quantity only into whole ones, and shares given amounts by gross, to the nearest cent.
+- The printed digits are exactly those values. No number is negative, or longer than its field, apart
+  from the extra price digits that are permitted and needed. An amount that isn't printed is 0.
 
-These hold because a last check refuses any other invoice. Three more things are proved:
+The sharing of the coupon and the freight is proved directly. The rest holds because a last check
+refuses any other invoice. Three more things are proved:
 - That check never refuses what the search chose.
-- A sale that already passes is never called unfixable, and none of its numbers change.
+- A sale that already passes, once any coupon and freight are shared, is never called unfixable, and
+  none of its numbers change.
 - Each line of input that isn't blank gets either one invoice or a report, unless input or output
   fails or a panic stops the run.
 
 **Only tested:**
 - Reading sales and profiles, and parsing equations. One test parses generated equations whose values
   it knows, and test/audit.py checks the built program's output with separate arithmetic.
+- Which category gets a leftover cent, and how a category's share is divided between its lines.
+  test/audit.py works out every share by itself.
 - That a repair is found at all, and that it's the gentlest. The search for one line is compared with
-  trying every repair on over 50,000 small lines. Under sale equations, 6,000 sales of up to four lines
-  are compared with every combination of the repairs that were found, and 6,000 more with rounding
-  each line up or down. For longer sales, the tests are only that no line could be gentler by itself,
-  and that small quantities under a rounded sum are fitted by their prices alone.
+  trying every repair on over 60,000 small lines. Under sale equations, 12,000 sales of up to four
+  lines, half of them drawn with given amounts, are compared with every combination of the repairs that
+  were found, and 6,000 more with rounding each line up or down. For longer sales, the tests are only
+  that no line could be gentler by itself, and that small quantities under a rounded sum are fitted by
+  their prices alone.
 - That invoices keep their order, what reports say, and the exit codes.
-- That a panic while reading or fitting a sale is reported, and the batch goes on. The search isn't
-  proved to be free of panics, or to end.
+- That a panic while reading or fitting a sale is reported, and the batch goes on. The sharing and
+  the search aren't proved to be free of panics, or to end.
 
-100,000 sales of three lines take about 3 seconds. A long sale that can't pass a sale equation is
+100,000 sales of three lines take about 4 seconds. A long sale that can't pass a sale equation is
 slower: 0.1 seconds for 990 lines, or about 1 if the equation sums a quotient. That last case grows
 with at least the square of the lines.
