@@ -1,21 +1,26 @@
 # Notes
 
 ## Open questions
-None.
+- Should `--merge` join lines that have the same item and price, but different tax categories? The
+  ticket calls them repeats, but a record has one category, so that would move value between categories,
+  against SPEC.md and rule 3. For now, they're merged only within each category.
 
 ## Rules that must always hold
 1. The invoice charges exactly what the customer paid. Its given discounts add up to exactly the sale's
    discounts and coupon, and its freight to exactly the sale's freight.
 2. The customer gets exactly the quantity that was sold, of every item.
-3. No repair moves value between lines, or between tax categories. A category's value is its records'
-   total, not their gross. Its share of the coupon, and of the freight, is less than a cent from its
-   exact proportion, whatever repairs are made. A cent is the amount field's smallest step.
+3. No repair moves value between lines, and neither a repair nor merging moves any between tax
+   categories. A category's value is its records' total, not their gross. Its share of the coupon, and of
+   the freight, is less than a cent from its exact proportion, whatever repairs are made. A cent is the
+   amount field's smallest step.
 4. Every record fits the profile's fields and passes its equations, using only the printed digits.
    No amount is negative.
 5. Only the repairs that the profile permits are used, and only as far as it permits.
 6. No line gets a more intrusive repair when a gentler one was found that works. Nor does a sale get
    a split or an adjustment where it was found to pass with an earlier kind of repair.
 7. No sale goes missing: each is either printed whole or reported.
+8. Nothing is merged without `--merge`. A sale that's fitted without it is also fitted with it.
+9. Every supplied line is counted exactly once on its invoice, by itself or in one merged line.
 
 ## Other rules
 - Every line comes with its own total, which has its own discount taken off, and no coupon or freight.
@@ -48,3 +53,11 @@ None.
 - A number is padded to its field's decimals. A price gets only the extra digits that it needs.
 - A sale that hits a fault in the program is reported by its input line, like any other that isn't
   fitted, so the exit code is 1.
+- With `--merge`, lines with exactly the same item and tax category, and the same price by value, become
+  one line where the first stood. Its quantity, total and own discount are the sums of theirs.
+- A merged sale is fitted as if it had been supplied that way, so the rules about a line, such as rule 6,
+  apply to the merged line and not to its scans. Only the sums have to fit their fields, and the summed
+  quantity decides whether a split has to be into whole ones.
+- If any scan has a `discount`, even of 0, so does its merged line.
+- If the merged sale can't be fitted, none of its lines are merged, and it's answered exactly as without
+  the option. That includes a sum that's too long for any number, and a fault in the program.
