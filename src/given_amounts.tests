@@ -1,47 +1,13 @@
 // The owner's cases for discounts, coupons and freight, run through the real main.
 import server/scenarios { run_command }
 import ./main
+import ./owner_cases { adjustments, all_repairs, invoice, sale }
 import ./samples { no_repairs, rounded }
 
 fn profile_with(repairs: [Str], rule: Str = rounded) -> Text {
   samples.profile_json(rule, repairs, [
     "paid = sum(gross) - sum(discount) + sum(surcharge) + sum(freight)",
   ])
-}
-
-const adjustments = `"max_discount": {"amount": "0.10"}, "max_surcharge": {"amount": "0.10"}`
-
-const all_repairs: [Str; 3] = [
-  `"max_price_change": {"amount": "0.01", "percent": "0.1"}`,
-  `"max_price_decimals": 3, "split": true`,
-  adjustments,
-]
-
-// Writes a row's cells, which have `|` between them, as JSON members. An empty one is left out.
-fn members(names: Str, row: Str) -> Text {
-  cells = row.split('|').list()
-  var written = List<Text>()
-  for at, name in names.words().list() {
-    if not cells[at].is_empty() { written.push("\"{name}\":\"{cells[at]}\"") }
-  }
-
-  written.join(",")
-}
-
-const sale_names = "id paid coupon freight"
-const line_names = "item tax_category quantity unit_price discount total"
-
-const record_names: Text = "item tax_category repair quantity unit_price "
-  + "gross discount surcharge given_discount freight total"
-
-fn sale(head: Str, lines: [Str]) -> Text {
-  objects = lines.map(line => "\{{members(line_names, line)}}")
-  "\{{members(sale_names, head)},\"lines\":[{objects.join(",")}]}\n"
-}
-
-fn invoice(head: Str, records: [(Int, Str)]) -> Text {
-  objects = records.map(((line, row)) => "\{\"line\":{line},{members(record_names, row)}}")
-  "\{{members("id paid", head)},\"records\":[{objects.join(",")}]}\n"
 }
 
 // Each sale without an invoice has to be reported as unfixable.
