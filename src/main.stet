@@ -1,4 +1,4 @@
-// invoice-fit --profile PROFILE [SALES]
+// invoice-fit --profile PROFILE [--merge] [SALES]
 //
 // Prints an invoice for each sale that can be fitted, and reports the others on standard error.
 import cli
@@ -9,6 +9,7 @@ import system
 import tasks
 import ./fit
 import ./invoice { is_right }
+import ./merge
 import ./output
 import ./profile { BadEquation, Profile }
 import ./sale
@@ -17,6 +18,7 @@ import ./sharing
 // Fits sales to an invoice format's fields and equations, without changing what was paid.
 data Options {
   profile: cli.File,  // the JSON file of field lengths, equations and permitted repairs
+  merge: Bool,        // put a sale's repeated scans of an item on one line, where they can be
   sales: cli.File?,   // one JSON sale on each line (default: standard input)
 }
 
@@ -41,11 +43,11 @@ fn main() -> u8 {
     return unusable_input
   }
 
-  answer_all(rules, options.sales?.path())
+  answer_all(rules, options.merge, options.sales?.path())
 }
 
 // Returns the exit code.
-fn answer_all(rules: Profile, sales: Path?) -> u8 {
+fn answer_all(rules: Profile, should_merge: Bool, sales: Path?) -> u8 {
   claim never uses Stdout except [answer]
 
   var line_number = 0, fitted = 0, reported = 0
@@ -57,7 +59,7 @@ fn answer_all(rules: Profile, sales: Path?) -> u8 {
 
     line_number += 1
     if line.trim().is_empty() { return }
-    if answer(rules, line, line_number) { fitted += 1 } else { reported += 1 }
+    if answer(rules, should_merge, line, line_number) { fitted += 1 } else { reported += 1 }
   }) catch e {
     (exit_code, message) = match e {
       io.Error(error) => (unusable_input, "{error}")
@@ -73,7 +75,7 @@ fn answer_all(rules: Profile, sales: Path?) -> u8 {
 }
 
 // Prints the invoice for one line of input and returns true, or else reports why there's none.
-fn answer(rules: Profile, line: [u8], line_number: Int) -> Bool {
+fn answer(rules: Profile, should_merge: Bool, line: [u8], line_number: Int) -> Bool {
   claim if succeeds and result {
     io.write_stdout.calls.size == 1 and io.write_stdout returned _
   }
@@ -81,11 +83,13 @@ fn answer(rules: Profile, line: [u8], line_number: Int) -> Bool {
   claim if succeeds and not result { io.write_stdout never called and report called }
   claim never uses Stdout except [io.write_stdout]
   claim before io.write_stdout(bytes) {
-    printed_invoice(rules, line) returns text and bytes == text.bytes + ['\n']
+    (printed_invoice(rules, line) returns text and bytes == text.bytes + ['\n'])
+      or (should_merge
+        and merged_invoice(rules, line) is some(merged)
+        and bytes == merged.bytes + ['\n'])
   }
 
-  // A panic ends only this sale, and the rest of the batch is still answered.
-  text = tasks.isolated(() => printed_invoice(rules, line)) catch e {
+  text = invoice_for(rules, should_merge, line) catch e {
     problem = match e {
       Refused(refused) => refused.reason
       tasks.StopReport(stop) => "not fitted, by a fault in this program: {stop}{place_of_stop()}"
@@ -100,6 +104,26 @@ fn answer(rules: Profile, line: [u8], line_number: Int) -> Bool {
   true
 }
 
+// A panic ends only the attempt that it's in, and the rest of the batch is still answered.
+fn invoice_for(rules: Profile, should_merge: Bool, line: [u8]) -> Text {
+  if should_merge {
+    // Not even a fault may cost a sale the invoice that it would get without merging.
+    merged = tasks.isolated(() => merged_invoice(rules, line)) catch tasks.StopReport(_) { none }
+    if merged is some(text) { return text }
+  }
+
+  tasks.isolated(() => printed_invoice(rules, line))
+}
+
+// Gives no reason for a sale that it can't fit, since a report is about the sale as it was
+// supplied.
+fn merged_invoice(rules: Profile, line: [u8]) -> Text? {
+  given = sale.read(line) catch _ { return none }
+  merged = try merge.repeats(given)
+  fitted = fit.fit(rules, merged.sale) catch _ { return none }
+  output.json_line(rules, fitted, merged.line_numbers)
+}
+
 fn printed_invoice(rules: Profile, line: [u8]) -> Text {
   claim if succeeds {
     sale.read(line) returns given
@@ -107,6 +131,7 @@ fn printed_invoice(rules: Profile, line: [u8]) -> Text {
       and is_right(fitted, sharing.share(given, rules.amount.decimals), rules)
       and json.try_decode<output.PrintedInvoice>(result) is some(printed)
       and output.shows_invoice(rules, printed, fitted)
+      and output.shows_line_numbers(printed, fitted, none)
   }
 
   given = sale.read(line) catch e { fail Refused { reason: "not a valid sale: {describe(e)}" } }
@@ -114,7 +139,7 @@ fn printed_invoice(rules: Profile, line: [u8]) -> Text {
     fail Refused { reason: "sale {given.id} is unfixable: {e.reason}" }
   }
 
-  output.json_line(rules, fitted)
+  output.json_line(rules, fitted, none)
 }
 
 fn place_of_stop() -> Text {

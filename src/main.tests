@@ -2,6 +2,7 @@
 import sim
 import server/scenarios { CommandResult, run_command, write_file }
 import ./equation
+import ./owner_cases
 import ./record
 import ./samples
 
@@ -96,13 +97,16 @@ test "the example shows each repair" with scenarios {
 
 // No profile that's read can panic, so this one's equation asks for a value that records don't
 // have.
-fn main_with_a_fault() -> u8 {
+fn faulty_profile() -> Profile {
   var rules = samples.profile_of() catch _ { panic("it parses") }
   names = record.input_names.map(name => name) + ["missing"]
   faulty = equation.parse("missing = 0", names) catch _ { panic("it parses") }
   rules.record_equations.push(faulty)
-  answer_all(rules, none)
+  rules
 }
+
+fn main_with_a_fault() -> u8 { answer_all(faulty_profile(), false, none) }
+fn merging_with_a_fault() -> u8 { answer_all(faulty_profile(), true, none) }
 
 test "a panic loses only its own sale, which is reported" with scenarios {
   // Every valid sale reaches the planted fault, and a damaged copy of the input may have more of
@@ -122,4 +126,24 @@ test "a panic loses only its own sale, which is reported" with scenarios {
     expect third.starts_with("invoice-fit: input line 3: {fault}")
     expect summary == "invoice-fit: 0 sales fitted, 3 reported"
   })
+}
+
+test "after a panic in the merged sale, it's answered as it was supplied" with scenarios {
+  sim.allow_panics(1_000)
+  scenarios.run(merging_with_a_fault, autostart: false, () => {
+    // Only the sum of these quantities fits its field, and so reaches the planted fault.
+    input = owner_cases.sale("A|2||", ["Pão|T1|1.00001|1||1", "Pão|T1|0.99999|1||1"])
+    expect run_command("", input: input) == CommandResult {
+      exit_code: 1,
+      stderr: """
+        invoice-fit: input line 1: sale A is unfixable: line 1 (Pão): the quantity, 1.00001, doesn't fit in 11 whole digits and 4 decimals
+        invoice-fit: 0 sales fitted, 1 reported
+
+        """,
+    }
+  })
+}
+
+test "the help shows --merge" with scenarios {
+  with_tool(() => { expect run_command("--help").stdout.contains("--merge") })
 }

@@ -2,10 +2,10 @@
 import ./number { Number }
 import ./sale { Line, Quantity, Sale }
 
-pub data Merged {
-  sale: Sale,
-  line_numbers: List<List<Int>>,  // the supplied lines in each of its lines, counting from 1
-}
+// For each line of a merged sale, the supplied lines that are in it, counting from 1.
+pub type LineNumbers = List<List<Int>>
+
+pub data Merged { sale: Sale, line_numbers: LineNumbers }
 
 // What repeats have in common. A record has one tax category, so merging lines from two would move
 // value between them.

@@ -1,6 +1,7 @@
 // An invoice as it's printed. Numbers are strings, so that no reader drops or rounds a digit.
 import json { Json }
 import ./invoice { Invoice, Row, fits_fields }
+import ./merge { LineNumbers }
 import ./number { Decimals, Number, after_point, before_point, spells }
 import ./plan { Repair }
 import ./profile { Field, Profile }
@@ -9,6 +10,7 @@ pub data PrintedInvoice is Json { id: Text, paid: Text, records: List<PrintedRec
 
 pub data PrintedRecord is Json {
   line: Int,
+  merged_lines: List<Int>?,
   item: Text,
   tax_category: Text,
   repair: Repair,
@@ -22,16 +24,20 @@ pub data PrintedRecord is Json {
   total: Text,
 }
 
-pub fn json_line(profile: Profile, invoice: Invoice) -> Text {
+// `merged` is none for a sale that was fitted as it was supplied.
+pub fn json_line(profile: Profile, invoice: Invoice, merged: LineNumbers?) -> Text {
   proved require fits_fields(invoice, profile)
 
   claim json.try_decode<PrintedInvoice>(result) is some(printed)
     and shows_invoice(profile, printed, invoice)
+    and shows_line_numbers(printed, invoice, merged)
 
   json.encode(PrintedInvoice {
     id: invoice.id,
     paid: padded(invoice.paid, profile.amount),
-    records: invoice.rows.map(row => printed_record(profile, row, invoice.has_given_amounts)),
+    records: invoice.rows.map(
+      row => printed_record(profile, row, invoice.has_given_amounts, merged)
+    ),
   })
 }
 
@@ -45,10 +51,30 @@ pub spec fn shows_invoice(profile: Profile, printed: PrintedInvoice, invoice: In
     }
 }
 
+// Whether each record names the supplied lines that it came from.
+pub spec fn shows_line_numbers(
+  printed: PrintedInvoice,
+  invoice: Invoice,
+  merged: LineNumbers?,
+) -> Bool {
+  printed.records.size == invoice.rows.size
+    and every at, row in invoice.rows { names_lines(printed.records[at], row, merged) }
+}
+
+spec fn names_lines(printed: PrintedRecord, row: Row, merged: LineNumbers?) -> Bool {
+  line_numbers = merged else return printed.line == row.line_number and printed.merged_lines is none
+  line_numbers.get(row.line_number - 1) is some(scans)
+    and scans.first() == some(printed.line)
+    and if scans.size == 1 {
+      printed.merged_lines is none
+    } else {
+      printed.merged_lines == some(scans)
+    }
+}
+
 spec fn shows(profile: Profile, printed: PrintedRecord, row: Row, has_given_amounts: Bool) -> Bool {
   entry = row.record
-  printed.line == row.line_number
-    and printed.item == row.item
+  printed.item == row.item
     and printed.tax_category == row.tax_category
     and printed.repair == row.repair
     and shows_in(profile.quantity, printed.quantity, entry.quantity)
@@ -80,11 +106,24 @@ spec fn shows_up_to(max_decimals: Decimals, field: Field, printed: Str, value: N
     and (decimals == field.decimals or value % number.step(decimals - 1) != 0)
 }
 
-fn printed_record(profile: Profile, row: Row, has_given_amounts: Bool) -> PrintedRecord {
+fn printed_record(
+  profile: Profile,
+  row: Row,
+  has_given_amounts: Bool,
+  merged: LineNumbers?,
+) -> PrintedRecord {
   claim if profile.can_hold(row.record) { shows(profile, result, row, has_given_amounts) }
+  claim names_lines(result, row, merged)
+
+  scans: List<Int> = if merged is some(line_numbers) {
+    line_numbers[row.line_number - 1]
+  } else {
+    [row.line_number]
+  }
 
   PrintedRecord {
-    line: row.line_number,
+    line: scans[0],
+    merged_lines: if scans.size > 1 { scans } else { none },
     item: row.item,
     tax_category: row.tax_category,
     repair: row.repair,

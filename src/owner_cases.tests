@@ -31,6 +31,16 @@ pub fn sale(head: Str, lines: [Str]) -> Text {
 }
 
 pub fn invoice(head: Str, records: [(Int, Str)]) -> Text {
-  objects = records.map(((line, row)) => "\{\"line\":{line},{members(record_names, row)}}")
+  merged_invoice(head, records.map(((line, row)) => "{line}|{row}"))
+}
+
+// Each record's first cell lists its supplied lines, as in "2" or "1,3,4".
+pub fn merged_invoice(head: Str, records: [Text]) -> Text {
+  objects = records.map(record => {
+    (lines, some(row)) = record.cut('|') else panic("not a record")
+    merged = if lines.has(',') { "\"merged_lines\":[{lines}]," } else { "" }
+    "\{\"line\":{lines.cut(',').0},{merged}{members(record_names, row)}}"
+  })
+
   "\{{members("id paid", head)},\"records\":[{objects.join(",")}]}\n"
 }
