@@ -129,17 +129,21 @@ def audit_line(profile, line, given, records):
     return rows
 
 
-def run(profile, sales):
-    """Audits one run, and returns how often each repair was used and how many sales had none."""
+def call(profile, sales, *options):
     with open("profile.json", "w") as file:
         json.dump(profile, file)
-    started = time.monotonic()
-    done = subprocess.run(
-        [os.environ["PROGRAM"], "--profile", "profile.json"],
+    return subprocess.run(
+        [os.environ["PROGRAM"], "--profile", "profile.json", *options],
         input="".join(json.dumps(sale) + "\n" for sale in sales),
         capture_output=True,
         text=True,
     )
+
+
+def run(profile, sales):
+    """Audits one run, and returns how often each repair was used and how many sales had none."""
+    started = time.monotonic()
+    done = call(profile, sales)
     seconds = time.monotonic() - started
     invoices = [json.loads(line) for line in done.stdout.splitlines()]
     reported = re.findall(r"sale (\d+) is unfixable", done.stderr)
@@ -300,6 +304,7 @@ def audit_large_runs():
     assert counts["unfixable"] == 0 and seconds < 6
 
 
-audit_random_profiles(has_given_amounts=False)
-audit_large_runs()
-audit_random_profiles(has_given_amounts=True)
+if __name__ == "__main__":
+    audit_random_profiles(has_given_amounts=False)
+    audit_large_runs()
+    audit_random_profiles(has_given_amounts=True)
