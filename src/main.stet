@@ -85,6 +85,7 @@ fn answer(rules: Profile, should_merge: Bool, line: [u8], line_number: Int) -> B
   claim before io.write_stdout(bytes) {
     (printed_invoice(rules, line) returns text and bytes == text.bytes + ['\n'])
       or (should_merge
+        and merged_invoice(rules, line) returns _
         and merged_invoice(rules, line) is some(merged)
         and bytes == merged.bytes + ['\n'])
   }
@@ -106,6 +107,11 @@ fn answer(rules: Profile, should_merge: Bool, line: [u8], line_number: Int) -> B
 
 // A panic ends only the attempt that it's in, and the rest of the batch is still answered.
 fn invoice_for(rules: Profile, should_merge: Bool, line: [u8]) -> Text {
+  // A sale is only refused if it would be without merging, and for the same reason.
+  claim if fails Refused(refused) {
+    printed_invoice(rules, line) fails Refused(plain) and plain == refused
+  }
+
   if should_merge {
     // Not even a fault may cost a sale the invoice that it would get without merging.
     merged = tasks.isolated(() => merged_invoice(rules, line)) catch tasks.StopReport(_) { none }
@@ -115,9 +121,19 @@ fn invoice_for(rules: Profile, should_merge: Bool, line: [u8]) -> Text {
   tasks.isolated(() => printed_invoice(rules, line))
 }
 
-// Gives no reason for a sale that it can't fit, since a report is about the sale as it was
-// supplied.
+// Gives no reason when it returns none, since reports are about the sale as it was supplied.
 fn merged_invoice(rules: Profile, line: [u8]) -> Text? {
+  claim if result is some(text) {
+    sale.read(line) returns given
+      and merge.repeats(given) is some(merged)
+      and merged.accounts_for(given)
+      and fit.fit(rules, merged.sale) returns fitted
+      and is_right(fitted, sharing.share(merged.sale, rules.amount.decimals), rules)
+      and json.try_decode<output.PrintedInvoice>(text) is some(printed)
+      and output.shows_invoice(rules, printed, fitted)
+      and output.shows_line_numbers(printed, fitted, merged.line_numbers)
+  }
+
   given = sale.read(line) catch _ { return none }
   merged = try merge.repeats(given)
   fitted = fit.fit(rules, merged.sale) catch _ { return none }
