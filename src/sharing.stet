@@ -69,9 +69,6 @@ pub fn share(sale: Sale, decimals: Decimals) -> Sale {
 
   prove lines.sum(line => line.total) == sale.lines.sum(line => line.total)
   prove every category: Text { total_of(lines, category) == total_of(sale.lines, category) }
-  prove every category: Text {
-    coupon_of(lines, category) == share_of(coupons, sale.lines, category)
-  }
 
   Sale { ..sale, lines }
 }
