@@ -48,6 +48,21 @@ plus any repair's, and `total` is `gross - discount + surcharge + freight`. Give
 repairs, so they need no permission, count toward no limit and don't change the `repair` label. But
 the equations do see them, so one such as `paid = sum(gross)` has to be rewritten to allow for them.
 
+### Merging repeated scans
+    tmp/invoice-fit --profile examples/profile.json --merge sales.jsonl
+
+With `--merge`, lines that have exactly the same `item` and `tax_category`, and the same `unit_price` by
+value, become one line where the first of them stood. Its quantity, total and own discount are the sums
+of theirs. Lines in different tax categories stay apart, since no value may move between categories.
+
+The sale is then fitted as if it had been supplied that way. The coupon and the freight are shared after
+merging, and limits apply to a merged line as to any other. Merging isn't a repair and needs no
+permission, but a merged line may need a repair that its scans didn't. If the merged sale can't be
+fitted, it's answered exactly as without the option, with none of its lines merged.
+
+`line` still counts the lines as they were supplied. Each record of a merged line has the first of them
+there, and then lists them all: `"line":1,"merged_lines":[1,3,4]`. Other records don't have that key.
+
 ## The profile
 Start from [examples/profile.json](examples/profile.json), which is an illustration and not any tax
 authority's rules.
@@ -110,7 +125,19 @@ refuses any other invoice. Three more things are proved:
 - Each line of input that isn't blank gets either one invoice or a report, unless input or output
   fails or a panic stops the run.
 
+Where an invoice has merged lines, "sale" and "line" above mean the merged ones. Of merging, it's proved
+that:
+- Every supplied line is counted exactly once, by itself or in one merged line, and `line` and
+  `merged_lines` say which. A merged line's quantity, total and own discount are the sums of all the
+  lines that have its item, price and tax category.
+- No item's quantity or tax category's supplied total changes, and nor does the sum of the discounts.
+- Nothing is merged without `--merge`. With it, a sale is only called invalid or unfixable if it would
+  be without it, and for the same reason.
+
 **Only tested:**
+- That the merged sale is used whenever it can be fitted, that its lines keep their order and any
+  discount of 0, and that after a panic in it, the sale is answered as it was supplied. test/merging.py
+  compares `--merge` with adding up the repeats by hand.
 - Reading sales and profiles, and parsing equations. One test parses generated equations whose values
   it knows, and test/audit.py checks the built program's output with separate arithmetic.
 - Which category gets a leftover cent, and how a category's share is divided between its lines.
