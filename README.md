@@ -101,40 +101,44 @@ them assume that `gross` is `quantity * unit_price`, rounded to some decimals or
 So "unfixable" means that no repair was found, not that none exists.
 
 ## How sure this is
-**Proved** of every invoice, from the sale and the profile as they were read to the bytes that are
-written:
-- The records' totals add up to the amount paid. Each line keeps its own quantity, item and tax
-  category, and its total changes only by its shares of the coupon and the freight. So no repair moves
-  anything between lines or categories.
+**Proved** of every invoice that's printed, given the sale and the profile as they were read. Where lines
+were merged, these rules are about the merged lines.
+- The records' totals add up to the amount paid.
+- Each line keeps its quantity, item and tax category. Its total changes only by its shares of the
+  coupon and the freight, so no repair changes a line's or a category's total. Their gross can change,
+  by a discount or a surcharge.
 - The given discounts add up to exactly the sale's discounts and coupon, and the freight to the sale's
-  freight. Each tax category's share of either is less than a cent from its exact proportion.
-- Every record equation and sale equation, as it was parsed, is true in exact rational numbers.
-  src/meaning.stet says what an equation means, and the evaluator is proved to agree. It uses the
-  library's unproved gcd, whose answer is checked on every call.
-- Each line's records are the repair that they're labeled with. Prices, discounts and surcharges stay
-  within their limits. A split is one that the profile permits, is between adjacent prices, cuts a
-  whole quantity only into whole ones, and shares given amounts by gross, to the nearest cent.
-- The printed digits are exactly those values. No number is negative, or longer than its field, apart
-  from the extra price digits that are permitted and needed. An amount that isn't printed is 0.
+  freight. Each tax category's share of the coupon, and of the freight, is less than a cent from its
+  exact proportion.
+- Every record equation and sale equation, as it was parsed, is true in exact arithmetic.
+  src/meaning.stet says what an equation means.
+- Each line has the repair that it's labeled with, though a `discount` or a `surcharge` may also have
+  another price. Prices, discounts and surcharges stay within the profile's limits.
+- A line is only split if the profile permits it. A split is between adjacent prices, cuts a whole
+  quantity only into whole ones, and shares given amounts by gross, to the nearest cent.
+- The printed digits are exactly the values that passed, and an amount that isn't printed is 0. No
+  number is negative or longer than its field, apart from a price's permitted extra digits, which never
+  end in 0.
 
-The sharing of the coupon and the freight is proved directly. The rest holds because a last check
-refuses any other invoice. Three more things are proved:
-- That check never refuses what the search chose.
-- A sale that already passes, once any coupon and freight are shared, is never called unfixable, and
-  none of its numbers change.
+The fields, the equations and the limits on repairs are checked on every invoice before it's printed.
+That check is proved right, and it's proved never to refuse the repairs that were chosen. Its arithmetic
+uses the library's unproved gcd, whose answer is checked on every call.
+
+**Also proved:**
 - Each line of input that isn't blank gets either one invoice or a report, unless input or output
   fails or a panic stops the run.
-
-Where an invoice has merged lines, "sale" and "line" above mean the merged ones. Of merging, it's proved
-that:
-- Every supplied line is counted exactly once, by itself or in one merged line, and `line` and
-  `merged_lines` say which. A merged line's quantity, total and own discount are the sums of all the
-  lines that have its item, price and tax category.
-- No item's quantity or tax category's supplied total changes, and nor does the sum of the discounts.
-- Nothing is merged without `--merge`. With it, a sale is only called invalid or unfixable if it would
-  be without it, and for the same reason.
+- If a sale already passes, once any coupon and freight are shared, fitting accepts it and changes none
+  of its numbers. With `--merge`, scans that each pass may still add up to a line that's repaired.
+- With `--merge`, every supplied line is counted exactly once, by itself or in one merged line, and
+  `line` and `merged_lines` say which. A merged line's quantity, total and own discount are the sums of
+  all the lines that have its item, price and tax category.
+- Merging doesn't change an item's quantity, a tax category's supplied total or the sum of the discounts.
+- Nothing is merged while merging is off. While it's on, fitting only refuses a sale that it would
+  refuse anyway, and for the same reason.
 
 **Only tested:**
+- That the command follows its options, and prints the invoice for each sale that fitting accepts. The
+  proofs alone wouldn't catch a command that always merged, or one that reported every sale.
 - That the merged sale is used whenever it can be fitted, that its lines keep their order and any
   discount of 0, and that after a panic in it, the sale is answered as it was supplied. test/merging.py
   compares `--merge` with adding up the repeats by hand.
@@ -142,12 +146,12 @@ that:
   it knows, and test/audit.py checks the built program's output with separate arithmetic.
 - Which category gets a leftover cent, and how a category's share is divided between its lines.
   test/audit.py works out every share by itself.
-- That a repair is found at all, and that it's the gentlest. The search for one line is compared with
-  trying every repair on over 60,000 small lines. Under sale equations, 12,000 sales of up to four
-  lines, half of them drawn with given amounts, are compared with every combination of the repairs that
-  were found, and 6,000 more with rounding each line up or down. For longer sales, the tests are only
-  that no line could be gentler by itself, and that small quantities under a rounded sum are fitted by
-  their prices alone.
+- That a repair is found at all, that it's the gentlest, and that a new price has the fewest digits that
+  would do. The search for one line is compared with trying every repair on over 60,000 small lines.
+  Under sale equations, 12,000 sales of up to four lines, half of them drawn with given amounts, are
+  compared with every combination of the repairs that were found, and 6,000 more with rounding each line
+  up or down. For longer sales, the tests are only that no line could be gentler by itself, and that
+  small quantities under a rounded sum are fitted by their prices alone.
 - That invoices keep their order, what reports say, and the exit codes.
 - That a panic while reading or fitting a sale is reported, and the batch goes on. The sharing and
   the search aren't proved to be free of panics, or to end.
