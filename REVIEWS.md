@@ -61,3 +61,70 @@ example, with only the changes that are given.
 - The record limit at 990 and 991, a sale of 50,000 lines, and an item name of 300 MB.
 - A byte-order mark, CR LF, UTF-16, Latin-1, control characters, repeated keys, `null`, deep nesting,
   oddly written numbers, a file cut short, the program's own output, and a full or closed output.
+
+## 2027-01-08, a second review, at fc06102
+Two more bugs: one of speed, and one in which repair is chosen. Each needs a sale equation that the
+example doesn't have. No run panicked. Every profile below is the example, with only the changes given.
+
+### Bug: one sale of 990 lines takes over five minutes to report
+Set `max_price_decimals` to 10, and add the sale equation `sum(quantity) = sum(gross / unit_price)`.
+Give one sale of 990 lines. For i from 0 to 989, the quantity is 0.100 + 0.003 × i, the price is
+1.99 + 0.07 × i, and the total is their product, rounded half up to a cent. `paid` is the totals' sum.
+
+It should be answered in seconds. README.md gives about 1 second for just this case, a sale of 990 lines
+that can't pass an equation that sums a quotient. The program reported it after 332 seconds, and a sale
+of 990 random weighed lines after 415. Unlike the bug above, it's still slow with `"split": false`.
+
+| Change from that input | Time |
+|-|-|
+| None | 332 s |
+| `"split": false` | 259 s |
+| Only the first 100, 250 or 500 lines | 0.9 s, 15 s, 83 s |
+| 3 price decimals | 2.5 s |
+| `sum(quantity * unit_price) = sum(gross)` as the equation, which is also reported | 3.4 s |
+| `sum(quantity) = round(sum(gross / unit_price), 4)` as the equation, which is fitted | 1.0 s |
+
+### Bug: a sale gets two discounts where one discount and a new price would do
+Use the record equation `abs(gross - quantity * unit_price) <= 0.01` and `"split": false`, and add the sale
+equation `sum(gross) = round(sum(quantity * unit_price), 2)`. Give these lines, with 196.59 paid:
+
+| Line | The program's answer | A gentler one that passes |
+|-|-|-|
+| 0.747 at 13.97 for 10.43 | `unchanged` | `price`, 13.96 |
+| 0.154 at 5.17 for 0.79 | `discount` of 0.01 | `unchanged` |
+| 26 at 7.13 for 185.37 | `discount` of 0.01 | the same |
+
+The last column is right, since the owner settled that "several changed prices are gentler than one
+discount" (NOTES.md). It needs no wider search: with `sum(discount) <= 0.01` added, the program prints
+that very answer. The sale has under 1,000 combinations, so README.md says that none is overlooked.
+
+It also happens with the example's own record equation and splits, and just that sale equation added.
+0.302 at 4.36 for 1.31, 0.323 at 3.13 for 1.01, 0.383 at 6.16 for 2.35 and 0.167 at 2.26 for 0.37 get
+discounts on the last two lines, though prices of 4.35, 3.12 and 6.148 need only the last one. Of 1,500
+random sales of four weighed lines with truncated totals, 105 got several adjustments under that profile,
+and at least 43 of those needed only one.
+
+### For the owner to decide
+7. **May a discount exceed its record's gross?** 0.35 at 19.90 for 6.99, with a coupon of 6.99, gets a
+   gross of 6.97, a discount of 6.99 and a surcharge of 0.02. It adds up, but a validator may refuse it.
+   With the record equation `discount <= gross`, the sale is reported.
+8. **May a split make a record worth nothing?** 1.7 at 0.39 for 0.64 becomes 1.69 × 0.38 for 0.64 and
+   0.01 × 0.39 for 0.00. With the record equation `gross > 0`, it's split into 0.63 and 0.01.
+9. **Should a refund's report give its sale's id?** A quantity of -1 on the second line is reported by
+   input line alone, as `lines[1].quantity`. An unfixable sale's report has the id, and calls that same
+   line `line 2`, so staff could look at the wrong one.
+10. **Should sales added to the file during a run get a warning?** 5,000 were appended while 300,000
+    were being read. They were neither printed nor reported, and the exit code was 0.
+
+### What else was tried
+- Input and output that stall for two minutes, non-blocking pipes, and INT, TERM and HUP during a batch.
+- A file that's replaced, emptied, overwritten or removed while it's read, one reached through a link,
+  and output appended to the input. Repeated, empty and extra arguments.
+- 2.8 million sales in one run, in under 3 MB of memory. `--merge` with a coupon and freight on 200,000
+  lines, with as many prices or tax categories.
+- 72,000 lines built from a known split, under `round`, `round_even` and `truncate`. Each got a split or
+  something gentler.
+- Six other spellings of two record equations, which gave the same invoices for 600 sales, and 36 odd or
+  malformed equations.
+- 27,600 sales under a rounded sum, forwards and backwards. The order never changed whether a sale was
+  fitted, or how intrusive a kind of repair it needed.
