@@ -1,0 +1,68 @@
+#!/usr/bin/env python3
+"""Times the built program. Scripts run side by side, so this counts its own processor time."""
+import json
+import resource
+import sys
+from fractions import Fraction
+
+sys.dont_write_bytecode = True
+from audit import call, printed
+
+
+def example_profile(**repairs):
+    return {
+        "fields": {
+            "quantity": {"whole_digits": 11, "decimals": 4},
+            "unit_price": {"whole_digits": 11, "decimals": 2},
+            "amount": {"whole_digits": 13, "decimals": 2},
+        },
+        "record_equations": ["gross = round(quantity * unit_price, 2)"],
+        "sale_equations": [
+            "paid = sum(gross) - sum(discount) + sum(surcharge) + sum(freight)",
+            "sum(1) <= 990",
+        ],
+        "repairs": {
+            "max_price_change": {"amount": "0.01", "percent": "0.1"},
+            "max_price_decimals": 3,
+            "split": True,
+            "max_discount": {"amount": "0.10"},
+            "max_surcharge": {"amount": "0.10"},
+            **repairs,
+        },
+    }
+
+
+def sale_of(lines):
+    """Each line is a quantity, a price and a total."""
+    keys = ["quantity", "unit_price", "total"]
+    return {
+        "id": "0",
+        "paid": printed(sum(Fraction(total) for _, _, total in lines), 2),
+        "lines": [{"item": "A", "tax_category": "T", **dict(zip(keys, line))} for line in lines],
+    }
+
+
+def timed(name, limit, profile, sales):
+    def used():
+        usage = resource.getrusage(resource.RUSAGE_CHILDREN)
+        return usage.ru_utime + usage.ru_stime
+
+    before = used()
+    done = call(profile, sales)
+    seconds = used() - before
+    print(f"{name}: {seconds:.2f} s")
+    assert seconds < limit, f"{name} took {seconds:.1f} s"
+    assert done.returncode in (0, 1) and "by a fault" not in done.stderr, done.stderr[-500:]
+    return done
+
+
+def time_one_weighed_line():
+    for decimals, count in [(3, 3_000), (10, 1_000)]:
+        sales = [sale_of([("0.35", "19.90", "6.99")])] * count
+        name = f"{count} sales of 0.35 at 19.90, with {decimals} price decimals"
+        done = timed(name, 1, example_profile(max_price_decimals=decimals), sales)
+        assert done.stdout == call(example_profile(max_price_decimals=decimals, split=False), sales).stdout
+        assert [json.loads(line)["records"][0]["surcharge"] for line in done.stdout.splitlines()] == ["0.02"] * count
+
+
+time_one_weighed_line()
