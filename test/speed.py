@@ -6,7 +6,7 @@ import sys
 from fractions import Fraction
 
 sys.dont_write_bytecode = True
-from audit import call, printed
+from audit import FUNCTIONS, call, printed, rng
 
 
 def example_profile(**repairs):
@@ -65,4 +65,29 @@ def time_one_weighed_line():
         assert [json.loads(line)["records"][0]["surcharge"] for line in done.stdout.splitlines()] == ["0.02"] * count
 
 
+def draw_weighed_line(rounding):
+    """The total comes from the true weight, which is then rounded to two decimals."""
+    weight, price = Fraction(rng.randint(100, 1_500), 1_000), Fraction(rng.randint(199, 3_999), 100)
+    quantity, total = FUNCTIONS["round"](weight, 2), FUNCTIONS[rounding](weight * price, 2)
+    return printed(quantity, 2), printed(price, 2), printed(total, 2)
+
+
+def time_any_weighed_lines():
+    """Lines that have no split to find don't slow a batch, whichever way the rule is written."""
+    for rounding, equations in [
+        ("round", ["gross = round(quantity * unit_price, 2)"]),
+        ("round_even", ["unit_price > 0", "round_even(unit_price * quantity, 2) = gross"]),
+        ("truncate", ["gross = truncate(quantity * unit_price, 2)"]),
+        ("round", ["abs(gross - quantity * unit_price) <= 0.01"]),
+        ("round", ["abs(gross - round(quantity * unit_price, 2)) < 0.02"]),
+        ("round", ["gross <= quantity * unit_price + 0.005", "gross >= quantity * unit_price - 0.005"]),
+        ("round", ["gross = quantity * unit_price"]),
+    ]:
+        for decimals, limit in [(3, 2), (10, 6)]:
+            profile = {**example_profile(max_price_decimals=decimals), "record_equations": equations}
+            sales = [sale_of([draw_weighed_line(rounding)]) for _ in range(2_000)]
+            timed(f"2,000 weighed lines under {equations}, with {decimals} price decimals", limit, profile, sales)
+
+
 time_one_weighed_line()
+time_any_weighed_lines()
