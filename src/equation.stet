@@ -1,9 +1,10 @@
 // The profile's validation equations, such as `gross = round(quantity * unit_price, 2)`.
-part meaning, proofs/equation
+part meaning, tolerance, proofs/equation
 
 import scan
 import ./fraction { Fraction, exact_list, exact_of, exact_rows }
-import ./number { Decimals }
+import ./interval { Interval }
+import ./number { Decimals, Number }
 import ./ratio { Ratio }
 
 pub type Equation {

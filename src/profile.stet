@@ -1,7 +1,7 @@
 // What an invoice format accepts: the lengths of its fields, and its equations.
 import json
 import scan
-import ./equation { Equation }
+import ./equation { Equation, Tolerance }
 import ./fraction { Fraction }
 import ./number { Decimals, Number, WholeDigits }
 import ./ratio
@@ -36,6 +36,7 @@ pub data Profile {
   unit_price: Field,
   amount: Field,  // for every sum of money other than a price
   record_equations: List<Equation>,
+  tolerance: Tolerance?,  // what those allow between a gross and quantity times price
   sale_equations: List<Equation>,
   repairs: Repairs,
 } where unit_price.decimals <= repairs.max_price_decimals
@@ -121,11 +122,15 @@ pub fn read(source: [u8]) -> Profile {
   fields = document.at("fields")
   fields.deny_unknown_names(["quantity", "unit_price", "amount"])
   unit_price = read_field(fields.at("unit_price"))
+  quantity = read_field(fields.at("quantity"))
+  amount = read_field(fields.at("amount"))
+  record_equations = read_equations(document.at("record_equations"), record.input_names, [])
   Profile {
-    quantity: read_field(fields.at("quantity")),
+    quantity,
     unit_price,
-    amount: read_field(fields.at("amount")),
-    record_equations: read_equations(document.at("record_equations"), record.input_names, []),
+    amount,
+    record_equations,
+    tolerance: equation.tolerance_of(record_equations, record.input_names),
     sale_equations: match document.root().get("sale_equations") {
       some(list) => read_equations(list, ["paid"], record.input_names)
       none => []

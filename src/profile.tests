@@ -90,3 +90,25 @@ test "a sale equation can sum the given amounts" {
   expect profile.broken_sale_equation(0, [entry, entry]) is none
   expect profile.broken_sale_equation(0, [entry]) is not none
 }
+
+fn tolerance(rule: Str) -> Text {
+  found = samples.profile_of(rule).tolerance else return "unknown"
+  "-{number.text(found.below)} to {number.text(found.above)}"
+}
+
+test "a gross's tolerance is the tightest that the record equations give" {
+  expect tolerance(samples.rounded) == "-0.005 to 0.005"
+  expect tolerance(samples.truncated) == "-0.01 to 0"
+  expect tolerance(samples.within_a_cent) == "-0.01 to 0.01"
+  expect tolerance("{samples.within_a_cent}; gross >= unit_price * quantity") == "-0 to 0.01"
+  expect tolerance("abs(gross - round(quantity * unit_price, 2)) < 0.02") == "-0.025 to 0.025"
+  expect tolerance(
+    each(
+      "gross >= quantity * unit_price",
+      "abs(gross - quantity * unit_price) >= 0.01",
+      "gross = round(quantity * unit_price / 2, 2)",
+      "gross = round(quantity * unit_price, 2) + discount",
+      "gross + gross = quantity * unit_price",
+    )
+  ) == "unknown"
+}

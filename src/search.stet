@@ -144,14 +144,15 @@ fn Search.split_within(self, prices: Grid) -> Plan? {
   claim if result is some(plan) { plan.works(@profile, @line) }
 
   if prices.first == prices.last { return none }
-  amounts = @profile.gross_fields().filter(amount => @is_in_reach(prices, amount))
+  amounts =
+    @profile.gross_fields().filter(amount => @is_in_reach(prices.first, prices.last, amount))
 
   finest = if number.is_whole(@line.quantity) { 0 } else { @profile.quantity.decimals }
   for decimals in 0..=finest {
     parts =
       Grid.within(Field { ..@profile.quantity, decimals }, 1, @line.quantity - 1) else continue
     for amount in amounts {
-      for target in @split_targets(amount) {
+      for target in @split_targets(prices, amount) {
         if @split_for(target, prices, parts, amount) is some(plan) { return plan }
       }
     }
@@ -160,23 +161,32 @@ fn Search.split_within(self, prices: Grid) -> Plan? {
   none
 }
 
-// Whether these prices can come near enough to the gross, if each of two parts gains a cent.
-fn Search.is_in_reach(self, prices: Grid, amount: Field) -> Bool {
+// Whether these prices can come near enough to the gross, if each of two parts gains or loses a
+// cent, or as much of one as the equations allow.
+fn Search.is_in_reach(self, lowest: Number, highest: Number, amount: Field) -> Bool {
   gross = Fraction.of(@line.gross())
-  slack = Fraction.of(2 * number.step(amount.decimals))
-  @price_for(gross.plus(slack)).compare(Fraction.of(prices.first)) >= 0
-    and @price_for(gross.minus(slack)).compare(Fraction.of(prices.last)) <= 0
+  cent = number.step(amount.decimals)
+  loss = Fraction.of(2 * min(@profile.tolerance?.below else cent, cent))
+  gain = Fraction.of(2 * min(@profile.tolerance?.above else cent, cent))
+  @price_for(gross.plus(loss)).compare(Fraction.of(lowest)) >= 0
+    and @price_for(gross.minus(gain)).compare(Fraction.of(highest)) <= 0
 }
 
 // The amounts that a split's exact products might add up to. Each part is rounded by itself, so the
 // gross may only be reached from a little to one side: two truncated parts lose up to two cents.
-fn Search.split_targets(self, amount: Field) -> List<Fraction> {
+fn Search.split_targets(self, prices: Grid, amount: Field) -> List<Fraction> {
   gross = Fraction.of(@line.gross())
   cent = number.step(amount.decimals)
   var targets: List<Fraction> = [gross]
   for offset in [Fraction.of(cent / 2), Fraction.of(cent), Fraction.of(2 * cent)] {
     targets.push(gross.plus(offset))
     targets.push(gross.minus(offset))
+  }
+
+  // All those beyond one end of the prices lead to the same splits, so only the first is kept.
+  for (end, side) in [(@product(prices.first), -1), (@product(prices.last), 1)] {
+    first = targets.find_where(target => target.compare(end) == side) else continue
+    targets = targets[..=first] + targets[first + 1..].filter(target => target.compare(end) != side)
   }
 
   targets
@@ -193,11 +203,15 @@ fn Search.split_for(self, target: Fraction, prices: Grid, parts: Grid, amount: F
 
   step = prices.step()
   low_price: Number = min(prices.snap(@price_for(target), :floor), prices.last - step)
+  if not @is_in_reach(low_price, low_price + step, amount) { return none }
+
   shortfall = target.minus(@product(low_price))
   exact_part = shortfall.divided_by(Fraction.of(step)) else panic("a step is never 0")
   grosses = try Grid.within(amount, 0, @line.gross())
 
   for high_quantity in parts.around(exact_part, split_reach) {
+    if @is_hopeless(low_price, low_price + step, high_quantity, amount) { continue }
+
     product = Fraction.of(high_quantity).times(Fraction.of(low_price + step))
     for high_gross in grosses.around(product, 1) {
       high = @high_part(high_gross)
@@ -207,6 +221,28 @@ fn Search.split_for(self, target: Fraction, prices: Grid, parts: Grid, amount: F
   }
 
   none
+}
+
+// Whether the gross can't be shared between the two parts with each in the equations' tolerance.
+// Most splits are like that, and this is much quicker than evaluating the equations.
+fn Search.is_hopeless(
+  self,
+  low_price: Number,
+  high_price: Number,
+  high_quantity: Number,
+  amount: Field,
+) -> Bool {
+  (low_least, low_most) = @gross_range(@line.quantity - high_quantity, low_price) else return false
+  (least, most) = @gross_range(high_quantity, high_price) else return false
+  gross = @line.gross()
+  Grid.within(amount, max(least, gross - low_most), min(most, gross - low_least)) is none
+}
+
+// The least and the most that a record's gross can be, if that's known.
+fn Search.gross_range(self, quantity: Number, price: Number) -> (i128, i128)? {
+  tolerance = try @profile.tolerance
+  product = try Number.of(try quantity.mul_div(price, number.one, :floor))
+  (product - tolerance.below, product + tolerance.above)
 }
 
 // The second part of a split, with its share of the line's given amounts.

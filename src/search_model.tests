@@ -225,3 +225,40 @@ test "a line with a discount of its own gets its least intrusive repair too" {
     expect (case, case.searched()) == (case, case.model())
   }
 }
+
+// The last few have no tolerance that the program can work out, or only part of one.
+const odd_rules: [Str; 12] = [
+  "gross = quantity * unit_price",
+  "round(unit_price * quantity, 1) = gross",
+  "gross = truncate(quantity * unit_price + 0.009, 2)",
+  "gross = -truncate(-(quantity * unit_price), 2)",
+  "gross = truncate(quantity * unit_price - 0.5, 2) + 0.5",
+  "truncate(gross - quantity * unit_price, 2) = 0",
+  "abs(gross - round(quantity * unit_price, 2)) < 0.02",
+  "0.003 >= abs(quantity * unit_price - gross - 0.004)",
+  "gross > quantity * unit_price - 0.001; gross <= quantity * unit_price + 0.007",
+  "gross >= quantity * unit_price",
+  "abs(gross - quantity * unit_price) <= 0.001 * gross",
+  "gross = round(quantity * quantity, 2)",
+]
+
+test "knowing the equations' tolerance changes no plan that's found" {
+  set_time_limit(120s)
+  var rng = random.new(5), splits = 0
+  for _ in 0..3_000 {
+    case = Case { ..draw(edit rng), may_split: true }
+    at = rng.below(odd_rules.size + Rule.all.size)
+    rules = samples.profile_of(odd_rules.get(at) else case.rule.source)
+    profile = Profile {
+      ..case.profile(),
+      record_equations: rules.record_equations,
+      tolerance: rules.tolerance,
+    }
+
+    plans = search.all_plans(Profile { ..profile, tolerance: none }, case.line())
+    expect (at, case, search.all_plans(profile, case.line())) == (at, case, plans)
+    if plans.any(plan => plan is :split(_)) { splits += 1 }
+  }
+
+  expect splits > 500
+}
