@@ -33,6 +33,11 @@ pub fn fit(profile: Profile, sale: Sale) -> Invoice fails Unfixable {
   fit_shared(profile, sharing.share(sale, profile.amount.decimals))
 }
 
+// Permitting splits never costs a sale its invoice.
+pub proof fn splits_lose_no_invoice(profile: Profile, sale: Sale) {
+  claim if fit(profile.without_splits(), sale) returns _ { fit(profile, sale) returns _ }
+}
+
 fn fit_shared(profile: Profile, sale: Sale) -> Invoice {
   proved require sale.amount_due() == sale.paid, profile.amount.can_hold(sale.paid)
   proved require sharing.is_fair(sale, profile.amount.decimals)

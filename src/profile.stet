@@ -46,6 +46,10 @@ pub fn Profile.longest_price(self) -> Field {
   Field { ..@unit_price, decimals: @repairs.max_price_decimals }
 }
 
+pub fn Profile.without_splits(self) -> Profile {
+  Profile { ..self, repairs: Repairs { ..@repairs, split: false } }
+}
+
 // The amount's field, and then that field cut to each shorter rounding in the record equations,
 // since a gross may only pass with that few decimals.
 pub fn Profile.gross_fields(self) -> List<Field> {
