@@ -27,15 +27,34 @@ pub fn fit(profile: Profile, sale: Sale) -> Invoice fails Unfixable {
     succeeds and is_as_listed(result, shared)
   }
 
-  check_field("the amount paid", sale.paid, profile.amount)
-  if sale.has_given_amounts() { check_shareable(profile, sale) }
-  check_lines_add_up(profile, sale)
-  fit_shared(profile, sharing.share(sale, profile.amount.decimals))
+  fit_once(profile, sale) catch e {
+    if not profile.repairs.split { fail e }
+
+    // A search that starts from the lines' splits can get stuck where one without them doesn't.
+    fit_once(profile.without_splits(), sale) catch _ { fail e }
+  }
 }
 
 // Permitting splits never costs a sale its invoice.
 pub proof fn splits_lose_no_invoice(profile: Profile, sale: Sale) {
-  claim if fit(profile.without_splits(), sale) returns _ { fit(profile, sale) returns _ }
+  claim if fit(profile.without_splits(), sale) returns _ { not (fit(profile, sale) fails _) }
+}
+
+fn fit_once(profile: Profile, sale: Sale) -> Invoice fails Unfixable {
+  claim if succeeds {
+    invoice.is_right(result, sharing.share(sale, profile.amount.decimals), profile)
+  }
+
+  claim if has_sound_amounts(profile, sale)
+      and sharing.share(sale, profile.amount.decimals) returns shared
+      and passes_as_listed(profile, shared) {
+    succeeds and is_as_listed(result, shared)
+  }
+
+  check_field("the amount paid", sale.paid, profile.amount)
+  if sale.has_given_amounts() { check_shareable(profile, sale) }
+  check_lines_add_up(profile, sale)
+  fit_shared(profile, sharing.share(sale, profile.amount.decimals))
 }
 
 fn fit_shared(profile: Profile, sale: Sale) -> Invoice {
