@@ -27,11 +27,26 @@ pub fn fit(profile: Profile, sale: Sale) -> Invoice fails Unfixable {
     succeeds and is_as_listed(result, shared)
   }
 
-  fit_once(profile, sale) catch e {
-    if not profile.repairs.split { fail e }
+  fit_once(profile, sale) catch e { fit_again(profile, sale) else fail e }
+}
 
-    // A search that starts from the lines' splits can get stuck where one without them doesn't.
-    fit_once(profile.without_splits(), sale) catch _ { fail e }
+// A search that starts from the lines' splits can get stuck where one without them doesn't.
+fn fit_again(profile: Profile, sale: Sale) -> Invoice? {
+  if not profile.repairs.split { return none }
+  fit_once(profile.without_splits(), sale) catch _ { none }
+}
+
+// Returns none if the sale is to be answered as it was supplied. Giving up splits can cost it
+// adjustments, so that comes after giving up merging.
+pub fn fit_merged(profile: Profile, merged: Sale, supplied: Sale) -> Invoice? {
+  claim if result is some(chosen) {
+    fit(profile, merged) returns fitted and identical(fitted, chosen)
+  }
+
+  fit_once(profile, merged) catch _ {
+    unsplit = try fit_again(profile, merged)
+    _ = fit_once(profile, supplied) catch _ { return unsplit }
+    return none
   }
 }
 

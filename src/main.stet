@@ -127,7 +127,7 @@ fn merged_invoice(rules: Profile, line: [u8]) -> Text? {
     sale.read(line) returns given
       and merge.repeats(given) is some(merged)
       and merged.accounts_for(given)
-      and fit.fit(rules, merged.sale) returns fitted
+      and fit.fit_merged(rules, merged.sale, given) is some(fitted)
       and is_right(fitted, sharing.share(merged.sale, rules.amount.decimals), rules)
       and json.try_decode<output.PrintedInvoice>(text) is some(printed)
       and output.shows_invoice(rules, printed, fitted)
@@ -136,7 +136,7 @@ fn merged_invoice(rules: Profile, line: [u8]) -> Text? {
 
   given = sale.read(line) catch _ { return none }
   merged = try merge.repeats(given)
-  fitted = fit.fit(rules, merged.sale) catch _ { return none }
+  fitted = try fit.fit_merged(rules, merged.sale, given)
   output.json_line(rules, fitted, merged.line_numbers)
 }
 

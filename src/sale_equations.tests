@@ -2,7 +2,7 @@
 import server/scenarios { run_command }
 import ./main
 import ./owner_cases { adjustments, all_repairs, invoice, sale }
-import ./samples { within_a_cent }
+import ./samples { rounded, within_a_cent }
 
 const rounded_sum = "sum(gross) = round(sum(quantity * unit_price), 2)"
 
@@ -15,8 +15,12 @@ fn profile_with(rule: Str, repairs: [Str], sale_rules: [Str]) -> Text {
   )
 }
 
+fn with_profile(profile: Str, scene: fn()) {
+  scenarios.run(main.main, autostart: false, files: [("profile.json", profile)], scene)
+}
+
 fn expect_invoice(profile: Str, input: Str, expected: Str) {
-  scenarios.run(main.main, autostart: false, files: [("profile.json", profile)], () => {
+  with_profile(profile, () => {
     result = run_command("--profile profile.json", input: input)
     expect result.stdout == expected and result.exit_code == 0
   })
@@ -46,4 +50,37 @@ test "a sale gets its invoice whether or not splits are permitted" with scenario
       (5, "Salame|ICMS 7|unchanged|1.1400|18.71|21.33|0.00|0.00|||21.33"),
     ]),
   )
+}
+
+test "a merged sale gives up its splits, if it can't be fitted as it was supplied" with scenarios {
+  input = sale("3|6450.88||", [
+    "Farinha|ICMS 7|150|9.61||1442.07",
+    "Queijo|ICMS 7|1.363|12.43||16.94",
+    "Cafe|ICMS 7|300|11.67||3501.36",
+    "Presunto|ICMS 7|1.357|19.98||27.11",
+    "Salame|ICMS 7|1.14|18.71||21.33",
+    "Farinha|ICMS 7|150|9.61||1442.07",
+  ])
+  with_profile(profile_with(within_a_cent, all_repairs, [rounded_sum, "sum(1) <= 5"]), () => {
+    expect run_command("-p profile.json --merge", input: input).stdout
+      .contains(`"merged_lines":[1,6]`)
+  })
+}
+
+// Merged, this is only fitted without splits, and then with two adjustments.
+test "a sale gives up merging before it gives up splits" with scenarios {
+  input = sale("1|470.00||", [
+    "A|T|6|13.35||80.11",
+    "B|T|3|4.31||12.91",
+    "C|T|0.802|4.93||3.95",
+    "D|T|0.965|4.93||4.75",
+    "E|T|7|6.84||47.84",
+    "A|T|24|13.35||320.44",
+  ])
+  sale_rules = ["abs(sum(quantity) - sum(gross / unit_price)) <= 0.00001", rounded_sum]
+  with_profile(profile_with(rounded, all_repairs, sale_rules), () => {
+    as_supplied = run_command("-p profile.json", input: input)
+    expect as_supplied.stdout.contains(`"repair":"split"`)
+    expect run_command("-p profile.json --merge", input: input) == as_supplied
+  })
 }
