@@ -84,3 +84,34 @@ test "a sale gives up merging before it gives up splits" with scenarios {
     expect run_command("-p profile.json --merge", input: input) == as_supplied
   })
 }
+
+test "two new prices and a discount are gentler than two discounts" with scenarios {
+  expect_invoice(
+    profile_with(rounded, [all_repairs[0], adjustments], [rounded_sum]),
+    sale("4|2.43||", [
+      "Batata|ICMS 7|0.479|2.67||1.27",
+      "Cebola|ICMS 7|0.265|3.31||0.87",
+      "Cenoura|ICMS 7|0.104|2.84||0.29",
+    ]),
+    invoice("4|2.43", [
+      (1, "Batata|ICMS 7|price|0.4790|2.66|1.27|0.00|0.00|||1.27"),
+      (2, "Cebola|ICMS 7|price|0.2650|3.30|0.87|0.00|0.00|||0.87"),
+      (3, "Cenoura|ICMS 7|discount|0.1040|2.84|0.30|0.01|0.00|||0.29"),
+    ]),
+  )
+}
+
+test "a sale gets just one discount where it has extra digits and splits to choose from"
+    with scenarios {
+  input = sale("5|5.04||", [
+    "A|T|0.302|4.36||1.31",
+    "B|T|0.323|3.13||1.01",
+    "C|T|0.383|6.16||2.35",
+    "D|T|0.167|2.26||0.37",
+  ])
+  with_profile(profile_with(rounded, all_repairs, [rounded_sum]), () => {
+    printed = run_command("-p profile.json", input: input).stdout
+    expect printed.count(`"repair":"discount"`) == 1
+      and not printed.contains(`"repair":"surcharge"`)
+  })
+}
