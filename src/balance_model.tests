@@ -144,6 +144,11 @@ fn last_stage(ways: [Way], found: [List<Way>]) -> Int {
   last
 }
 
+// How many lines are adjusted, and then how many are split. Lower is gentler.
+fn tally(ways: [Way]) -> (Int, Int) {
+  (ways.count(way => stage(way) == 3), ways.count(way => stage(way) == 2))
+}
+
 fn SaleCase.fitted(self) -> List<Way>? {
   profile = @lines[0].profile(@rules.map(rule => rule.source))
   invoice = fit.fit(profile, @sale()) catch _ { return none }
@@ -175,6 +180,25 @@ test "so is a short sale with discounts, a coupon or freight" {
   compare_short_sales(draw_with_given_amounts)
 }
 
+test "so is a short sale of weighed lines, whose totals are all cut the same way" {
+  set_time_limit(120s)
+  compare_short_sales(draw_weighed)
+}
+
+// Roundings add up here, so several lines often need a repair for the sale's sake.
+fn draw_weighed(edit rng: random.Rng, size: Int) -> SaleCase {
+  shared = Case { ..search_model.draw(edit rng), max_discount: 10, max_surcharge: 10 }
+  profile = shared.profile()
+  var lines = List<Case>()
+  while lines.size < size {
+    (quantity, price) = (1 + rng.below(9), 10 * (100 + rng.below(500)))
+    line = Case { ..shared, quantity, price, total: quantity * price / 100 }
+    if search.gentlest_plan(profile, line.line()) is not none { lines.push(line) }
+  }
+
+  SaleCase { lines, rules: [:rounded_once, SaleRule.all[rng.below(SaleRule.all.size)]] }
+}
+
 // The amounts are a few cents each, so that repairs can still make up for them in an equation.
 fn draw_with_given_amounts(edit rng: random.Rng, size: Int) -> SaleCase {
   var case = draw(edit rng, size)
@@ -201,6 +225,10 @@ fn compare_short_sales<E>(draw_sale: fn(edit random.Rng, Int) -> SaleCase fails 
     expect (case, passing.filter(ways => case.is_gentler(ways, chosen))) == (case, [])
     last = last_stage(chosen, found)
     expect (case, passing.filter(ways => last_stage(ways, found) < last)) == (case, [])
+    if combinations.size <= 1_000 {
+      expect (case, some(tally(chosen))) == (case, passing.map(ways => tally(ways)).min())
+    }
+
     if chosen != combinations[0] { balanced += 1 }
   }
 
