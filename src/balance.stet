@@ -3,7 +3,9 @@
 // It tries other prices first, then splits too, and finally adjustments. There can be too many
 // combinations to try, so at each of those stages it changes one line at a time for as long as that
 // gets nearer to passing, and then takes back every change that turns out not to be needed. Where
-// the combinations that could still do better are few, it then tries them all.
+// the combinations that could still do better are few, it then tries them all. Last, it looks for a
+// combination with fewer adjustments or splits, even if other lines' prices have to change for
+// that.
 part proofs/balance
 
 import ./equation { Equation }
@@ -28,6 +30,16 @@ type Choice {
 
 // The spec's order of repairs: 1 for a price, 2 for a split and 3 for an adjustment.
 fn Choice.stage(self) -> Int { @intrusion.0.clamp(1, 3) }
+
+// Added up, these order the combinations for a sale of this many lines: by their adjustments, since
+// one of those outweighs splitting every line, and then by their splits.
+fn Choice.weight(self, lines: Size) -> Int {
+  match @stage() {
+    1 => 0
+    2 => 1
+    else => lines + 1
+  }
+}
 
 // How far a sale is from passing its equations.
 type Miss { broken: Int, gap: Fraction }
@@ -82,7 +94,7 @@ fn plans_among(profile: Profile, sale: Sale, take choices: List<List<Choice>>) -
   var balance = try Balance.gentlest(profile, sale, choices)
   if not balance.find_passing() { return none }
 
-  while balance.take_back() or balance.take_back_together() {
+  while balance.take_back() or balance.take_back_together() or balance.lighten() {
     invariant balance.is_balanced()
   }
 
@@ -357,10 +369,71 @@ fn Balance.try_combinations(edit self, counts: [Int], is_wanted: fn(Size, Choice
     if has_wanted and @passes() { return true }
   }
 
-  for line, choice in before {
-    invariant @chosen[..line] == before[..line]
+  @choose_all(before)
+  false
+}
+
+fn Balance.choose_all(edit self, wanted: [Size]) {
+  require wanted.size == @chosen.size
+
+  claim @chosen == wanted
+
+  for line, choice in wanted {
+    invariant @chosen[..line] == wanted[..line]
 
     @choose(line, choice)
+  }
+}
+
+fn Balance.weight(self, chosen: [Size]) -> Int {
+  var weight = 0
+  for line, choice in chosen { weight += @choices[line][choice].weight(chosen.size) }
+  weight
+}
+
+// Changes to the lightest passing combination, if it's among the first `max_combinations` that are
+// lighter than this one. Returns false, and changes nothing, if none of those passes.
+fn Balance.lighten(edit self) -> Bool {
+  claim if (old self).is_balanced() { @is_balanced() }
+
+  gentlest: List<Size> = List.filled(@chosen.size, 0)
+  before = @weight(@chosen)
+  if before == @weight(gentlest) { return false }
+
+  var best = copy @chosen, least = before
+  @choose_all(gentlest)
+  for _ in 0..max_combinations {
+    invariant if (old self).is_balanced() {
+      @profile.is_balanced(@sale.paid, chosen_records(@sale.lines, @choices, best))
+    }
+
+    if @passes() {
+      best = copy @chosen
+      least = @weight(best)
+    }
+
+    if not @choose_next_below(least) { break }
+  }
+
+  @choose_all(best)
+  least < before
+}
+
+// Counts through the combinations as an odometer does, skipping those that weigh `limit` or more. A
+// line's later choices are never lighter. Returns false after the last combination.
+fn Balance.choose_next_below(edit self, limit: Int) -> Bool {
+  lines = @chosen.size
+  var weight = @weight(@chosen)
+  for line in 0..lines {
+    others = weight - @current(line).weight(lines)
+    next = @chosen[line] + 1
+    if next < @choices[line].size and others + @choices[line][next].weight(lines) < limit {
+      @choose(line, next)
+      return true
+    }
+
+    @choose(line, 0)
+    weight = others + @current(line).weight(lines)
   }
 
   false
