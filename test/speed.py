@@ -89,5 +89,23 @@ def time_any_weighed_lines():
             timed(f"2,000 weighed lines under {equations}, with {decimals} price decimals", limit, profile, sales)
 
 
+def with_sale_equation(equation, decimals):
+    profile = example_profile(max_price_decimals=decimals)
+    return {**profile, "sale_equations": profile["sale_equations"] + [equation]}
+
+
+def rounded_line(quantity, price):
+    return printed(quantity, 3), printed(price, 2), printed(FUNCTIONS["round"](quantity * price, 2), 2)
+
+
+def time_one_long_sale():
+    """The owner's limit is 5 s. Scripts get a build that isn't optimized, and takes over twice as long."""
+    lines = [rounded_line(Fraction(100 + 3 * i, 1_000), Fraction(199 + 7 * i, 100)) for i in range(990)]
+    profile = with_sale_equation("sum(quantity) = sum(gross / unit_price)", 10)
+    done = timed("a sale of 990 lines that can't pass a sum of quotients", 10, profile, [sale_of(lines)])
+    assert "sale 0 is unfixable: its records break `sum(quantity) = " in done.stderr
+
+
 time_one_weighed_line()
 time_any_weighed_lines()
+time_one_long_sale()
