@@ -106,6 +106,24 @@ def time_one_long_sale():
     assert "sale 0 is unfixable: its records break `sum(quantity) = " in done.stderr
 
 
+def time_any_long_sale():
+    """Wherever an equation has its quotients, and whether or not the sale can pass it."""
+    for equation in [
+        "sum(quantity) = sum(gross / unit_price)",
+        "sum(quantity) = round(sum(gross / unit_price), 12)",
+        "abs(sum(quantity) - sum(gross / unit_price)) <= 0.0000000001",
+        "sum(gross / unit_price) / sum(quantity) = 1",
+        "sum(quantity / unit_price) = sum(gross / unit_price / unit_price)",
+        "sum(gross / unit_price) < 0",
+    ]:
+        lines = [
+            rounded_line(Fraction(rng.randint(100, 1_500), 1_000), Fraction(rng.randint(199, 3_999), 100))
+            for _ in range(990)
+        ]
+        timed(f"990 random lines under {equation}", 20, with_sale_equation(equation, 10), [sale_of(lines)])
+
+
 time_one_weighed_line()
 time_any_weighed_lines()
 time_one_long_sale()
+time_any_long_sale()
