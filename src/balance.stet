@@ -10,6 +10,7 @@ part proofs/balance
 
 import ./equation { Equation }
 import ./fraction { Fraction, exact_list }
+import ./interval { Interval }
 import ./number
 import ./plan { Intrusion, Plan, work_together, written_up_to }
 import ./profile { Profile }
@@ -21,10 +22,16 @@ import ./search
 // For each sale equation, the value of each of its sums.
 type Sums = List<List<Fraction>>
 
+// The same, to a few digits.
+type RoughSums = List<List<Interval>>
+
+fn roughly(sums: Sums) -> RoughSums { sums.map(row => row.map(sum => Interval.around(sum))) }
+
 type Choice {
   plan: Plan,
   intrusion: Intrusion,
-  sums: Sums,          // what its records add to the sale's
+  sums: Sums,  // what its records add to the sale's
+  rough_sums: RoughSums,
   rounding: Fraction,  // how far their gross is from quantity times price
 }
 
@@ -148,7 +155,13 @@ fn choices_for(profile: Profile, line: Line) -> List<Choice> {
 
     var rounding = Fraction.of(0)
     for entry in records { rounding = rounding.plus(entry.rounding_error()) }
-    choices.push(Choice { plan, intrusion: plan.intrusion(profile, line), sums, rounding })
+    choices.push(Choice {
+      plan,
+      intrusion: plan.intrusion(profile, line),
+      sums,
+      rough_sums: roughly(sums),
+      rounding,
+    })
   }
 
   choices
@@ -165,7 +178,13 @@ fn sums_of(profile: Profile, records: [Record]) -> Sums? {
 }
 
 fn are_equal(a: Sums, b: Sums) -> Bool {
-  subtracted(a, b).all(row => row.all(difference => difference.compare(Fraction.of(0)) == 0))
+  for i, row in a {
+    for j, sum in row {
+      if sum.compare(b[i][j]) != 0 { return false }
+    }
+  }
+
+  true
 }
 
 fn added(a: Sums, b: Sums) -> Sums {
@@ -224,6 +243,43 @@ fn Balance.miss(self, sums: Sums, gauges: [Equation]) -> Miss {
   miss
 }
 
+// Where a sale stands, to a few digits. That's enough to rule out nearly every change that wouldn't
+// help, and takes the same time however long the exact sums are.
+type Standing {
+  sums: RoughSums,
+  miss: Miss,            // never less than the exact one
+  equations: List<Int>,  // the broken ones come first, since they usually settle the question
+}
+
+fn Balance.standing(self, miss: Miss) -> Standing {
+  sums = roughly(@sums)
+  equations = List.filled_by(sums.size, at => at).sorted_by(at => {
+    not @profile.sale_equations[at].is_surely_broken(
+      [Interval.at(Fraction.of(@sale.paid))] + sums[at]
+    )
+  })
+
+  Standing { sums, miss: Miss { ..miss, gap: miss.gap.shortened(:ceiling) }, equations }
+}
+
+// Returns 1 if this choice is sure to leave the sale further from passing, 0 if it's sure to get no
+// nearer, and otherwise -1.
+fn Balance.best_case(self, now: Standing, line: Size, choice: Size, gauges: [Equation]) -> Int {
+  (removed, inserted) = (@current(line).rough_sums, @choices[line][choice].rough_sums)
+  var least = Miss { broken: 0, gap: Fraction.of(0) }
+  for at in now.equations {
+    var inputs: List<Interval> = [Interval.at(Fraction.of(@sale.paid))]
+    for i, sum in now.sums[at] { inputs.push(sum.minus(removed[at][i]).plus(inserted[at][i])) }
+    if not @profile.sale_equations[at].is_surely_broken(inputs) { continue }
+
+    least.broken += 1
+    if gauges[at].least_gap(inputs) is some(gap) { least.gap = least.gap.plus(gap) }
+    if least.compare(now.miss) > 0 { break }
+  }
+
+  least.compare(now.miss)
+}
+
 fn Balance.passes(self) -> Bool {
   claim result == @is_balanced()
 
@@ -251,14 +307,18 @@ fn Balance.find_passing(edit self) -> Bool {
   if @settle(equations) { return true }
 
   // It may take several small changes to move a sum that an equation rounds.
-  @settle(equations.map(each => each.unrounded())) or @try_everything()
+  is_rounded = equations.any(each => not each.roundings().is_empty())
+  (is_rounded and @settle(equations.map(each => each.unrounded()))) or @try_everything()
 }
 
 fn Balance.choose_most_exact(edit self) {
   for line in 0..@chosen.size {
-    for choice in 0..@choices[line].size {
-      if @is_more_exact(line, choice) { @choose(line, choice) }
+    var best = @chosen[line]
+    for at, choice in @choices[line] {
+      if choice.rounding.compare(@choices[line][best].rounding) < 0 { best = at }
     }
+
+    @choose(line, best)
   }
 }
 
@@ -288,16 +348,17 @@ fn Balance.move_nearer(edit self, gauges: [Equation]) -> Bool {
   offers.sort()
 
   var miss = @miss(@sums, gauges), has_moved = false
+  var now = @standing(miss)
   for (_, line, choice) in offers {
     if miss.broken == 0 { break }
-    offered = @miss(@sums_with(line, choice), gauges)
-    order = offered.compare(miss)
+    if choice == @chosen[line] { continue }
+    if not @is_worth_moving(@best_case(now, line, choice, gauges), line, choice) { continue }
 
-    // An equation that rounds a sum may not notice one line's change, so a tie goes to the choice
-    // that multiplies out better. Every move lowers the miss or the rounding, so moves run out.
-    if order < 0 or (order == 0 and @is_more_exact(line, choice)) {
+    offered = @miss(@sums_with(line, choice), gauges)
+    if @is_worth_moving(offered.compare(miss), line, choice) {
       @choose(line, choice)
       miss = offered
+      now = @standing(miss)
       has_moved = true
     }
   }
@@ -305,16 +366,26 @@ fn Balance.move_nearer(edit self, gauges: [Equation]) -> Bool {
   has_moved
 }
 
+// `order` compares the choice's miss with the current one. An equation that rounds a sum may not
+// notice one line's change, so a tie goes to the choice that multiplies out better. Every move
+// lowers the miss or the rounding, so moves run out.
+fn Balance.is_worth_moving(self, order: Int, line: Size, choice: Size) -> Bool {
+  order < 0 or (order == 0 and @is_more_exact(line, choice))
+}
+
 // Gives each line its gentlest choice with which the sale still passes. Returns false if none
 // changed.
 fn Balance.take_back(edit self) -> Bool {
   claim if (old self).is_balanced() { @is_balanced() }
 
-  var has_changed = false
+  passing = Miss { broken: 0, gap: Fraction.of(0) }
+  var now = @standing(passing), has_changed = false
   for line in 0..@chosen.size {
     for choice in 0..@chosen[line] {
+      if @best_case(now, line, choice, @profile.sale_equations) > 0 { continue }
       if @passes_with(line, choice) {
         @choose(line, choice)
+        now = @standing(passing)
         has_changed = true
         break
       }

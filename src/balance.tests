@@ -1,3 +1,4 @@
+import random
 import ./number
 import ./samples { price_may_move, profile_of, rounded, sale_of }
 
@@ -102,4 +103,37 @@ test "small changes add up, where the equation's rounding hides each one" {
   repairs = [price_may_move, `"max_price_decimals": 3`]
   rule = "paid = round(sum(quantity * unit_price), 2)"
   expect balanced(List.filled(10, third), repairs, [rule]).count("price 3.33") == 10
+}
+
+test "a few digits never rule out a change that the exact sums would take" {
+  quotients = each(
+    "sum(quantity) = sum(gross / unit_price)",
+    "sum(quantity) = round(sum(gross / unit_price), 3)",
+    "sum(gross / quantity) < sum(1 / unit_price)",
+    "sum(quantity / 3) * 3 = sum(quantity)",
+    "1 / sum(surcharge / 3) > 1000",
+  )
+  repairs = [price_may_move, `"max_price_decimals": 15`, split, adjust]
+  profile = profile_of(rounded, repairs, ["sum(1) <= 4", quotients, "paid = sum(gross)"])
+  sale = sale_of([third, "7 x 1.43 = 10", "0.35 x 19.90 = 6.97", "0.103 x 2.06 = 0.21"])
+  choices = sale.lines.map(line => choices_for(profile, line))
+  var balance = Balance.gentlest(profile, sale, choices) else panic("each line has a choice")
+  gauges = if each(false, true) {
+    profile.sale_equations.map(rule => rule.unrounded())
+  } else {
+    copy profile.sale_equations
+  }
+
+  var rng = random.new(1), ruled_out = 0
+  for _ in 0..500 {
+    line = rng.below(choices.size)
+    choice = rng.below(choices[line].size)
+    miss = balance.miss(balance.sums, gauges)
+    best_case = balance.best_case(balance.standing(miss), line, choice, gauges)
+    expect best_case <= balance.miss(balance.sums_with(line, choice), gauges).compare(miss)
+    if best_case > 0 { ruled_out += 1 }
+    balance.choose(line, choice)
+  }
+
+  expect ruled_out > 50
 }

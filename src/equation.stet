@@ -1,5 +1,5 @@
 // The profile's validation equations, such as `gross = round(quantity * unit_price, 2)`.
-part meaning, tolerance, proofs/equation
+part meaning, estimate, tolerance, proofs/equation
 
 import scan
 import ./fraction { Fraction, exact_list, exact_of, exact_rows }

@@ -3,6 +3,7 @@
 import random
 import ./equation
 import ./fraction { Fraction }
+import ./interval { Interval }
 import ./number
 import ./samples { number_of }
 
@@ -112,6 +113,35 @@ test "a parsed equation means what its text says" (seed: u64) {
       expect (left.text, right.text, accepted)
         == (left.text, right.text, true_comparisons(left, right))
     }
+  }
+}
+
+// The value is at either end of the interval, or inside it.
+fn widened(edit rng: random.Rng, value: Fraction) -> Interval {
+  widths = ["0", "0", "0.000001", "0.01", "5"]
+  (below, above) = (exact(widths[rng.below(widths.size)]), exact(widths[rng.below(widths.size)]))
+  Interval { low: value.minus(below), high: value.plus(above) }
+}
+
+test "an estimate never calls an equation broken that holds, or overstates its gap" (seed: u64) {
+  var rng = random.new(seed)
+  rows: List<List<Fraction>> = [[exact("1"), exact("0.5")], [exact("2"), exact("4")]]
+  for _ in 0..50 {
+    left = draw(edit rng, 3)
+    right = if rng.below(2) == 0 { draw(edit rng, 2) } else { nearest_constant(left) }
+    source = "{left.text} {["<", "<=", "=", ">=", ">"][rng.below(5)]} {right.text}"
+    parsed = equation.parse(source, names, summed_names)
+    inputs = values.map(each => exact(each)) + (parsed.sums(rows) else panic("no sum divides"))
+    estimates = inputs.map(input => widened(edit rng, input))
+    expect (source, parsed.is_surely_broken(estimates) and parsed.holds(inputs)) == (source, false)
+    if parsed.least_gap(estimates) is some(least) {
+      expect (source, parsed.gap(inputs) is some(gap) and least.compare(gap) <= 0) == (source, true)
+    }
+
+    // It isn't just cautious: with exact inputs, it knows.
+    if parsed.gap(inputs) is none { continue }
+    is_broken = parsed.is_surely_broken(inputs.map(input => Interval.at(input)))
+    expect (source, is_broken) == (source, not parsed.holds(inputs))
   }
 }
 

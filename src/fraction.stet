@@ -44,6 +44,10 @@ pub fn Fraction.plus(self, other: Fraction) -> Fraction {
     )
   }
 
+  if @denominator.compare(other.denominator) == 0 {
+    return Fraction { numerator: @numerator.add(other.numerator), denominator: copy @denominator }
+  }
+
   (own_scale, other_scale) = common_scales(@denominator, other.denominator)
   Fraction {
     numerator: @numerator.mul(own_scale).add(other.numerator.mul(other_scale)),
@@ -169,3 +173,13 @@ pub fn Fraction.rounded(self, decimals: Decimals, rounding: Round) -> Fraction {
     else panic("a denominator is never 0")
   Fraction { numerator, denominator: Integer.from_int(scale) }
 }
+
+// Rounds to twice a Number's decimals, which hold any quantity times any price exactly.
+pub fn Fraction.shortened(self, rounding: Round) -> Fraction {
+  scale = Integer.from_i128(number.one * number.one)
+  numerator =
+    @numerator.mul(scale).div_rounded(@denominator, rounding) else panic("a denominator is never 0")
+  Fraction { numerator, denominator: scale }
+}
+
+pub fn Fraction.sign(self) -> Int { @numerator.sign() }
