@@ -55,6 +55,27 @@ test "bad sales are reported, and the others are still fitted" with scenarios {
   })
 }
 
+test "an invalid sale's report has its id, and counts its lines from 1" with scenarios {
+  with_tool(() => {
+    beer = "Cerveja|ICMS 7|2|4.50||9.00"
+    sales = owner_cases.sale("NF-77|4.50||", [beer, "Cerveja|ICMS 7|-1|4.50||-4.50"])
+      + owner_cases.sale("NF-79|9.00||", [beer]).replace(`}]`, `,"ncm":"22030000"}]`)
+      + "null\n"
+      + sale_json("A", "2", "1.5", "3")
+    expect run_command("-p profile.json", input: sales) == CommandResult {
+      exit_code: 1,
+      stdout: invoice_json,
+      stderr: """
+        invoice-fit: input line 1: sale NF-77 is not valid: line 2: quantity must be 0 or more, with up to 18 digits before a point and 15 after it
+        invoice-fit: input line 2: sale NF-79 is not valid: line 1: ncm isn't allowed here
+        invoice-fit: input line 3: not a valid sale: must be an object
+        invoice-fit: 1 sale fitted, 3 reported
+
+        """,
+    }
+  })
+}
+
 test "a bad profile or a missing file stops the run" with scenarios {
   with_tool(() => {
     write_file("bad.json", samples.profile_json("gross = (1"))
