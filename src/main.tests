@@ -76,6 +76,75 @@ test "an invalid sale's report has its id, and counts its lines from 1" with sce
   })
 }
 
+fn refusal(input: Str) -> Text {
+  rules = samples.profile_of()
+  _ = printed_invoice(rules, input) catch e { return e.reason }
+  "it was fitted"
+}
+
+const sound_line = `{"item":"a","tax_category":"T","quantity":1,"unit_price":2,"total":2}`
+const half_character = "must not have an escape for half a surrogate pair"
+
+// Each of these replaces some of a sound line, and has that problem.
+const line_mistakes: [(Str, Str, Str); 13] = [
+  (sound_line, "null", "must be an object"),
+  (sound_line, "[]", "must be an object"),
+  (`"item":"a",`, "", "item is needed"),
+  (`"a"`, `""`, "item must be 1 or more characters"),
+  (`"a"`, `"a","item":"a"`, "item is a duplicate key"),
+  (`"a"`, `"\ud83c"`, "item {half_character}"),
+  (`"T"`, "7", "tax_category must be a string"),
+  (`"T"`, `"\udce3"`, "tax_category {half_character}"),
+  (`:1`, `:0`, "quantity must be more than 0"),
+  (`"unit_price":2`, `"unit_price":null`, "unit_price must be a number"),
+  (`,"total":2`, "", "total is needed"),
+  (`}`, `,"discount":[]}`, "discount must be a number"),
+  (`}`, `,"x[0].y":1}`, "x[0].y isn't allowed here"),
+]
+
+// Each is how a sale starts, and the problem with its id.
+const unreadable_ids: [(Str, Str); 5] = [
+  ("", "id is needed"),
+  (`"id":7,`, "id must be a string"),
+  (`"id":"",`, "id must be 1 or more characters"),
+  (`"id":"A","id":"B",`, "id is a duplicate key"),
+  (`"id":"A\ud83c",`, "id {half_character}"),
+]
+
+test "a mistake in any line is reported with that line's number, and the id if there is one" {
+  (from, to, problem) = each(line_mistakes)
+  (number, later_lines) = (each(1, 2, 11), each(0, 2))
+  var lines: List<Text> = List.filled(number + later_lines, sound_line)
+  lines[number - 1] = sound_line.replace(from, to)
+  rest = "\"paid\":{2 * lines.size},\"lines\":[{lines.join(",")}]}"
+  expect refusal(`{"id":"A",` + rest) == "sale A is not valid: line {number}: {problem}"
+  for (id, _) in unreadable_ids {
+    expect refusal("\{{id}{rest}") == "not a valid sale: line {number}: {problem}"
+  }
+}
+
+test "a mistake outside the lines names none of them" {
+  lines = "\"lines\":[{sound_line}]"
+  for (id, problem) in unreadable_ids {
+    expect refusal("\{{id}\"paid\":2,{lines}}") == "not a valid sale: {problem}"
+  }
+
+  mistakes: [(Text, Str); 7] = [
+    (lines, "paid is needed"),
+    (`"paid":2,"paid":2,` + lines, "paid is a duplicate key"),
+    (`"paid":2,"coupon":null,` + lines, "coupon must be a number"),
+    (`"paid":2,"lines[0].item":1,` + lines, "lines[0].item isn't allowed here"),
+    (`"paid":2,"lines":null`, "lines is needed"),
+    (`"paid":2,"lines":{}`, "lines must be a list"),
+    (`"paid":2,"lines":[]`, "lines must have 1 or more items"),
+  ]
+  for (members, problem) in mistakes {
+    expect refusal(`{"id":"A",` + members + "}") == "sale A is not valid: {problem}"
+  }
+
+  expect refusal(each("null", "[]", "7")) == "not a valid sale: must be an object"
+}
+
 test "a bad profile or a missing file stops the run" with scenarios {
   with_tool(() => {
     write_file("bad.json", samples.profile_json("gross = (1"))
