@@ -150,7 +150,16 @@ fn printed_invoice(rules: Profile, line: [u8]) -> Text {
       and output.shows_line_numbers(printed, fitted, none)
   }
 
-  given = sale.read(line) catch e { fail Refused { reason: "not a valid sale: {describe(e)}" } }
+  given = sale.read(line) catch e {
+    verdict = if sale.id_in(line) is some(id) {
+      "sale {id} is not valid"
+    } else {
+      "not a valid sale"
+    }
+
+    fail Refused { reason: "{verdict}: {describe(e)}" }
+  }
+
   fitted = fit.fit(rules, given) catch e {
     fail Refused { reason: "sale {given.id} is unfixable: {e.reason}" }
   }

@@ -46,7 +46,7 @@ test "bad sales are reported, and the others are still fitted" with scenarios {
       stdout: invoice_json,
       stderr: """
         invoice-fit: input line 1: sale B is unfixable: line 1 (Pão): 3 at 3.33 for 20.00 breaks `gross = round(quantity * unit_price, 2)`, and no permitted repair was found
-        invoice-fit: input line 3: not a valid sale: lines[0].quantity must be more than 0
+        invoice-fit: input line 3: sale C is not valid: line 1: quantity must be more than 0
         invoice-fit: input line 4: not a valid sale: must be JSON, but ends too soon
         invoice-fit: 1 sale fitted, 3 reported
 
@@ -103,11 +103,10 @@ const line_mistakes: [(Str, Str, Str); 13] = [
 ]
 
 // Each is how a sale starts, and the problem with its id.
-const unreadable_ids: [(Str, Str); 5] = [
+const unreadable_ids: [(Str, Str); 4] = [
   ("", "id is needed"),
   (`"id":7,`, "id must be a string"),
   (`"id":"",`, "id must be 1 or more characters"),
-  (`"id":"A","id":"B",`, "id is a duplicate key"),
   (`"id":"A\ud83c",`, "id {half_character}"),
 ]
 
@@ -133,7 +132,10 @@ test "a mistake outside the lines names none of them" {
     (lines, "paid is needed"),
     (`"paid":2,"paid":2,` + lines, "paid is a duplicate key"),
     (`"paid":2,"coupon":null,` + lines, "coupon must be a number"),
-    (`"paid":2,"lines[0].item":1,` + lines, "lines[0].item isn't allowed here"),
+    (
+      `"paid":2,"lines[0].item":1,` + lines,
+      "lines[0].item isn't allowed here. Did you mean lines?",
+    ),
     (`"paid":2,"lines":null`, "lines is needed"),
     (`"paid":2,"lines":{}`, "lines must be a list"),
     (`"paid":2,"lines":[]`, "lines must have 1 or more items"),
@@ -142,6 +144,7 @@ test "a mistake outside the lines names none of them" {
     expect refusal(`{"id":"A",` + members + "}") == "sale A is not valid: {problem}"
   }
 
+  expect refusal(`{"id":"A","id":"B"}`) == "not a valid sale: id is a duplicate key"
   expect refusal(each("null", "[]", "7")) == "not a valid sale: must be an object"
 }
 
@@ -212,7 +215,7 @@ test "a panic loses only its own sale, which is reported" with scenarios {
     [first, second, third, summary] = result.stderr.lines() else panic("each sale has a line")
     fault = "not fitted, by a fault in this program: the work panicked at src/equation.stet:"
     expect first.starts_with("invoice-fit: input line 1: {fault}")
-    expect second.starts_with("invoice-fit: input line 2: not a valid sale")
+    expect second.starts_with("invoice-fit: input line 2: sale C is not valid")
     expect third.starts_with("invoice-fit: input line 3: {fault}")
     expect summary == "invoice-fit: 0 sales fitted, 3 reported"
   })

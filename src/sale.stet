@@ -68,37 +68,92 @@ pub fn Sale.adds_up(self) -> Bool {
   @lines_total() == some(@paid + (@coupon else 0) - (@freight else 0))
 }
 
-// An unknown key is an error, since it might be an amount that the invoice would then leave out.
-pub fn read(source: [u8]) -> Sale fails json.Error {
-  document = json.parse(source)
+// Repeated keys are refused later, where it's known which sale and line they're in.
+fn parse(source: [u8]) -> json.Doc {
+  json.parse_with(source, json.Options { allow_duplicates: true, keep_deeper_raw: true })
+}
 
-  // Half a pair would be read as U+FFFD, which would change an id or merge two tax categories.
-  if json.has_lone_surrogate(source) {
-    fail document.root().error("must not have an escape for half a surrogate pair")
+// An error's path is as staff would say it, such as "paid" or "line 2: quantity".
+pub fn read(source: [u8]) -> Sale fails json.Error {
+  document = parse(source)
+  check_keys(document.root(), ["id", "paid", "lines", "coupon", "freight"])
+  lines = document.at("lines")
+  id = read_id(document.root()) catch e {
+    // The report will show that there's no id, so it names a bad line instead, if there is one.
+    if lines.as_list() is not none { _ = read_lines(lines, min_lines: 0) }
+    fail e
   }
 
-  document.deny_unknown_names(["id", "paid", "lines", "coupon", "freight"])
   Sale {
-    id: document.at("id").text(min: 1),
+    id,
     paid: number.from_json(document.at("paid")),
-    lines: document.at("lines").list(min_items: 1, node => read_line(node)),
+    lines: read_lines(lines, min_lines: 1),
     coupon: read_optional(document.root(), "coupon"),
     freight: read_optional(document.root(), "freight"),
   }
 }
 
+// The id of a sale that may not be valid, if that much can be read.
+pub fn id_in(source: [u8]) -> Text? {
+  read_id(parse(source).root()) catch _ { none }
+}
+
+fn read_id(node: json.Node) -> Text {
+  check_not_repeated(node, "id")
+  read_text(node.at("id"))
+}
+
+fn read_lines(list: json.Node, min_lines: Int) -> List<Line> {
+  var at = -1
+  list.list(min_items: min_lines, node => {
+    at += 1
+    read_line(node) catch e {
+      key = e.path.trim_prefix("lines[{at}]").trim_prefix(".")
+      fail json.Error {
+        ..e,
+        path: if key.is_empty() { "line {at + 1}:" } else { "line {at + 1}: {key}" },
+      }
+    }
+  })
+}
+
 fn read_line(node: json.Node) -> Line {
-  node.deny_unknown_names(["item", "tax_category", "quantity", "unit_price", "total", "discount"])
+  check_keys(node, ["item", "tax_category", "quantity", "unit_price", "total", "discount"])
   quantity = node.at("quantity")
   Line {
-    item: node.at("item").text(min: 1),
-    tax_category: node.at("tax_category").text(min: 1),
+    item: read_text(node.at("item")),
+    tax_category: read_text(node.at("tax_category")),
     quantity: Quantity.of(number.from_json(quantity))
       else fail quantity.error("must be more than 0"),
     unit_price: number.from_json(node.at("unit_price")),
     total: number.from_json(node.at("total")),
     discount: read_optional(node, "discount"),
   }
+}
+
+// An unknown or repeated key is an error, since it might be an amount that the invoice would then
+// leave out.
+fn check_keys(node: json.Node, names: [Str]) {
+  if node.as_object() is none { fail node.error("must be an object") }
+  node.deny_unknown_names(names)
+  if not node.has_duplicate_names() { return }
+  for name in names { check_not_repeated(node, name) }
+}
+
+fn check_not_repeated(node: json.Node, name: Str) {
+  var count = 0
+  for member in node.entries() { count += Int(member.name == name) }
+  if count > 1 { fail node.at(name).error("is a duplicate key") }
+}
+
+// Half a pair is read as U+FFFD, which would change an id or merge two tax categories.
+fn read_text(node: json.Node) -> Text {
+  text = node.text(min: 1)
+  if text.contains("\u{FFFD}") and json.has_lone_surrogate(node.json()) {
+    fail node.error("must not have an escape for half a surrogate pair")
+  }
+
+  text
 }
 
 fn read_optional(node: json.Node, name: Str) -> Number? { number.from_json(try node.get(name)) }
