@@ -1,3 +1,4 @@
+import ./owner_cases
 import ./repairs { Repairs }
 import ./samples {
   line_of, no_repairs, price_may_move, profile_of, rounded, truncated, within_a_cent,
@@ -169,4 +170,10 @@ test "an adjustment's percent limit is of the supplied total" {
   expect fitted("1 x 10.05 - 5 = 5", repairs) == "discount: 1 x 10.05 = 10.05"
   expect fitted("1 x 9.95 - 5 = 5", repairs) == "surcharge: 1 x 9.95 = 9.95"
   expect fitted(each("1 x 10.06 - 5 = 5", "1 x 9.94 - 5 = 5"), repairs) == "unfixable"
+}
+
+test "a weighed line that no split can reach gets an adjustment" {
+  repairs = [owner_cases.all_repairs[0], ten_decimals, split, owner_cases.adjustments]
+  expect fitted("0.35 x 19.90 = 6.99", repairs) == "surcharge: 0.35 x 19.90 = 6.97"
+  expect fitted("0.35 x 19.90 = 6.94", repairs) == "discount: 0.35 x 19.90 = 6.97"
 }

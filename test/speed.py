@@ -62,7 +62,8 @@ def time_one_weighed_line():
         name = f"{count} sales of 0.35 at 19.90, with {decimals} price decimals"
         done = timed(name, 1, example_profile(max_price_decimals=decimals), sales)
         assert done.stdout == call(example_profile(max_price_decimals=decimals, split=False), sales).stdout
-        assert [json.loads(line)["records"][0]["surcharge"] for line in done.stdout.splitlines()] == ["0.02"] * count
+        surcharges = [json.loads(line)["records"][0]["surcharge"] for line in done.stdout.splitlines()]
+        assert surcharges == ["0.02"] * count
 
 
 def draw_weighed_line(rounding):
