@@ -1,9 +1,9 @@
 # Notes
 
 ## Open questions
-- Should `--merge` join lines that have the same item and price, but different tax categories? The
-  ticket calls them repeats, but a record has one category, so that would move value between categories,
-  against SPEC.md and rule 3. For now, they're merged only within each category.
+- Should a merged sale that's only fitted without splits be preferred to the sale as it was supplied?
+  Staff who add up the scans by hand get that invoice, but it can have more adjusted lines, and the ticket
+  says that no fitted sale may gain any. For now, the sale as it was supplied comes first.
 
 ## Rules that must always hold
 1. The invoice charges exactly what the customer paid. Its given discounts add up to exactly the sale's
@@ -21,6 +21,10 @@
 7. No sale goes missing: each is either printed whole or reported.
 8. Nothing is merged without `--merge`. A sale that's fitted without it is also fitted with it.
 9. Every supplied line is counted exactly once on its invoice, by itself or in one merged line.
+10. A sale that's fitted with splits forbidden is also fitted with them permitted.
+11. If its lines' own gentlest repairs pass together, a sale gets exactly those.
+12. Where the repairs that its lines offer make up to 1,000 combinations, a sale gets a passing one with
+    the fewest adjusted lines, and then the fewest splits.
 
 ## Other rules
 - Every line comes with its own total, which has its own discount taken off, and no coupon or freight.
@@ -37,7 +41,10 @@
   whole digits, which no number may, the sale is reported.
 - The profile says how far a repair may go.
 - Several changed prices are gentler than one discount.
-- A line needn't be priced away from its exact price for a sale equation, and the search needn't be wider.
+- A line needn't be priced away from its exact price for a sale equation, and the search for one line
+  needn't be wider.
+- A discount may exceed its record's gross, and a split's record may be worth 0, unless an equation
+  forbids it.
 - Refunds are reported, like any sale with a negative number or an unknown key. Such a sale is never
   fitted with that part left out.
 - A whole quantity is only split into whole quantities, even if it's written as `3.000`, since it may
@@ -47,7 +54,9 @@
 - A quantity, a total or a given amount that doesn't fit its field is never rounded. The sale is reported.
 - A quantity has to be more than 0. A price or a total may be 0, unless an equation forbids it.
 - Text is never altered. A sale that isn't UTF-8, or has an escape for half a character, is reported.
-- A report names the first problem in a sale, and there may be more.
+- A report names the first problem in a sale, and there may be more. A bad line comes before a missing
+  or unreadable id. An id can't be read if it's given twice, or if the sale isn't JSON.
+- Sales that are added to a file after a run opens it aren't read.
 - A line that passed by itself may still be repaired, if a sale equation needs that.
 - Invoices keep the order of their sales. Ids aren't checked for repeats, and blank lines are skipped.
 - A number is padded to its field's decimals. A price gets only the extra digits that it needs.
@@ -55,9 +64,11 @@
   fitted, so the exit code is 1.
 - With `--merge`, lines with exactly the same item and tax category, and the same price by value, become
   one line where the first stood. Its quantity, total and own discount are the sums of theirs.
+- Lines of different tax categories are never merged. Merging may hide scans whose errors cancel.
 - A merged sale is fitted as if it had been supplied that way, so the rules about a line, such as rule 6,
   apply to the merged line and not to its scans. Only the sums have to fit their fields, and the summed
   quantity decides whether a split has to be into whole ones.
 - If any scan has a `discount`, even of 0, so does its merged line.
-- If the merged sale can't be fitted, none of its lines are merged, and it's answered exactly as without
-  the option. That includes a sum that's too long for any number, and a fault in the program.
+- Merging is all or nothing. If the merged sale can't be fitted, none of its lines are merged, and it's
+  answered exactly as without the option. That includes a sum that's too long for any number, and a fault
+  in the program.

@@ -18,7 +18,10 @@ to exactly what the customer paid, using the least intrusive repair that it find
 
 Invoices go to standard output. Every other sale is reported on standard error, with its input line
 and the reason. The exit code is 0 if all were fitted, 1 if any was reported, 2 for a bad profile,
-option or file, and 3 if the output couldn't be written.
+option or file, and 3 if the output couldn't be written. A report has the sale's id, if that can be read,
+and counts the sale's lines from 1.
+
+    invoice-fit: input line 1: sale NF-77 is not valid: line 2: quantity must be more than 0
 
 ## Sales and invoices
 Give one JSON sale on each line, in a file or on standard input. Every key here is required. A number
@@ -58,7 +61,8 @@ of theirs. Lines in different tax categories stay apart, since no value may move
 The sale is then fitted as if it had been supplied that way. The coupon and the freight are shared after
 merging, and limits apply to a merged line as to any other. Merging isn't a repair and needs no
 permission, but a merged line may need a repair that its scans didn't. If the merged sale can't be
-fitted, it's answered exactly as without the option, with none of its lines merged.
+fitted, it's answered exactly as without the option, with none of its lines merged. So is a sale that has
+to give up its splits if it's merged, but not as it was supplied (see "Which repair is chosen").
 
 `line` still counts the lines as they were supplied. Each record of a merged line has the first of them
 there, and then lists them all: `"line":1,"merged_lines":[1,3,4]`. Other records don't have that key.
@@ -92,13 +96,18 @@ permitted and passes.
 2. Another price, with the fewest decimals and then the smallest change.
 3. A split, with the fewest decimals in its prices and then in its quantities.
 4. The smallest discount or surcharge at the listed price, or else at a price next to the exact one.
+   With such a new price, fewer price digits come before a smaller adjustment.
 
 If those together break a sale equation, lines get other repairs until it passes: other prices if
 that's enough, then splits too, and finally discounts and surcharges. Each line offers only a few
-repairs, near its listed or its exact price. Where those make up to 1,000 combinations, none is
-overlooked. With more, that search doesn't try everything, and nor does the one for splits. All of
-them assume that `gross` is `quantity * unit_price`, rounded to some decimals or within a tolerance.
-So "unfixable" means that no repair was found, not that none exists.
+repairs, near its listed or its exact price. The gentlest passing combination has the fewest lines with
+a discount or a surcharge as a repair, and then the fewest splits. That's exact up to 1,000 combinations.
+With more, the search may miss the gentlest, or every one that passes. If it finds none, the sale gives
+up its splits, and is fitted as it would be with `"split": false`.
+
+The search for a line's split doesn't try everything either. All of these searches assume that `gross`
+is `quantity * unit_price`, rounded to some decimals or within a tolerance. So "unfixable" means that no
+repair was found, not that none exists.
 
 ## How sure this is
 **Proved** of every invoice that's printed, given the sale and the profile as they were read. Where lines
@@ -129,6 +138,7 @@ uses the library's unproved gcd, whose answer is checked on every call.
   fails or a panic stops the run.
 - If a sale already passes, once any coupon and freight are shared, fitting accepts it and changes none
   of its numbers. With `--merge`, scans that each pass may still add up to a line that's repaired.
+- Permitting splits never makes fitting refuse a sale that it accepts with splits forbidden.
 - With `--merge`, every supplied line is counted exactly once, by itself or in one merged line, and
   `line` and `merged_lines` say which. A merged line's quantity, total and own discount are the sums of
   all the lines that have its item, price and tax category.
@@ -139,7 +149,7 @@ uses the library's unproved gcd, whose answer is checked on every call.
 **Only tested:**
 - That the command follows its options, and prints the invoice for each sale that fitting accepts. The
   proofs alone wouldn't catch a command that always merged, or one that reported every sale.
-- That the merged sale is used whenever it can be fitted, that its lines keep their order and any
+- That the merged sale is used whenever it should be, that its lines keep their order and any
   discount of 0, and that after a panic in it, the sale is answered as it was supplied. test/merging.py
   compares `--merge` with adding up the repeats by hand.
 - Reading sales and profiles, and parsing equations. One test parses generated equations whose values
@@ -148,14 +158,21 @@ uses the library's unproved gcd, whose answer is checked on every call.
   test/audit.py works out every share by itself.
 - That a repair is found at all, that it's the gentlest, and that a new price has the fewest digits that
   would do. The search for one line is compared with trying every repair on over 60,000 small lines.
-  Under sale equations, 12,000 sales of up to four lines, half of them drawn with given amounts, are
+  Under sale equations, 18,000 sales of up to four lines, a third of them drawn with given amounts, are
   compared with every combination of the repairs that were found, and 6,000 more with rounding each line
   up or down. For longer sales, the tests are only that no line could be gentler by itself, and that
   small quantities under a rounded sum are fitted by their prices alone.
+- That the shortcuts for speed skip nothing that would have been chosen. Each is compared with the exact
+  arithmetic that it saves, and test/speed.py times them.
 - That invoices keep their order, what reports say, and the exit codes.
 - That a panic while reading or fitting a sale is reported, and the batch goes on. The sharing and
   the search aren't proved to be free of panics, or to end.
 
-100,000 sales of three lines take about 4 seconds. A long sale that can't pass a sale equation is
-slower: 0.1 seconds for 990 lines, or about 1 if the equation sums a quotient. That last case grows
-with at least the square of the lines.
+100,000 sales of three lines take about 4 seconds. Weighed lines that need an adjustment take about 0.1
+seconds for 3,000, or for 1,000 with 10 price decimals. That needs the record equations to hold `gross`
+within a fixed amount of `quantity * unit_price`, by rounding it to the amount's decimals or by a
+tolerance. Under other equations, a line with no split to find can take several milliseconds.
+
+A sale of 990 lines that can't pass a sale equation takes about 0.2 seconds, or 1.5 with 10 price
+decimals. If the equation sums quotients, it usually takes up to 3, and the slowest that was tried
+took 8. That grows with at least the square of the lines.
