@@ -5,6 +5,7 @@ import ./number { Number }
 import ./plan { Plan, listed_plan, work_together, written_up_to }
 import ./profile { Field, Profile }
 import ./record { Record }
+import ./repairs { Repairs }
 import ./sale { Line, Sale }
 import ./search
 import ./sharing
@@ -51,8 +52,14 @@ pub fn fit_merged(profile: Profile, merged: Sale, supplied: Sale) -> Invoice? {
 }
 
 // Permitting splits never costs a sale its invoice.
-pub proof fn splits_lose_no_invoice(profile: Profile, sale: Sale) {
-  claim if fit(profile.without_splits(), sale) returns _ { not (fit(profile, sale) fails _) }
+pub proof fn splits_lose_no_invoice(forbidding: Profile, permitting: Profile, sale: Sale) {
+  require not forbidding.repairs.split
+  require identical(permitting, Profile {
+    ..forbidding,
+    repairs: Repairs { ..forbidding.repairs, split: true },
+  })
+
+  claim if fit(forbidding, sale) returns _ { not (fit(permitting, sale) fails _) }
 }
 
 fn fit_once(profile: Profile, sale: Sale) -> Invoice fails Unfixable {
