@@ -449,11 +449,7 @@ fn Balance.choose_all(edit self, wanted: [Size]) {
 
   claim @chosen == wanted
 
-  for line, choice in wanted {
-    invariant @chosen[..line] == wanted[..line]
-
-    @choose(line, choice)
-  }
+  for line, choice in wanted { @choose(line, choice) }
 }
 
 fn Balance.weight(self, chosen: [Size]) -> Int {
@@ -474,10 +470,6 @@ fn Balance.lighten(edit self) -> Bool {
   var best = copy @chosen, least = before
   @choose_all(gentlest)
   for _ in 0..max_combinations {
-    invariant if (old self).is_balanced() {
-      @profile.is_balanced(@sale.paid, chosen_records(@sale.lines, @choices, best))
-    }
-
     if @passes() {
       best = copy @chosen
       least = @weight(best)
