@@ -16,8 +16,9 @@ to exactly what the customer paid, using the least intrusive repair that it find
 | 1 at 5.00 for 50.00 | none is permitted | reported as unfixable |
 | 2 at 15.00, and 1 at 80.00 less 10.00, with a coupon of 10.00 and freight of 7.00 | `unchanged` | 2 × 15.00, less 3.00, plus 2.10, and 1 × 80.00, less 17.00, plus 4.90 |
 
-Invoices go to standard output. Every other sale is reported on standard error, with its input line
-and the reason. The exit code is 0 if all were fitted, 1 if any was reported, 2 for a bad profile,
+Invoices go to standard output, in the order of their sales, and blank lines are skipped. Every other sale
+is reported on standard error, with its input line and the reason, even if that's a fault in the program.
+The exit code is 0 if all were fitted, 1 if any was reported, 2 for a bad profile,
 option or file, and 3 if the output couldn't be written. A report has the sale's id, if that can be read,
 and counts the sale's lines from 1.
 
@@ -30,7 +31,8 @@ may be quoted or not, and can have up to 18 digits before its point and 15 after
     {"id": "7", "paid": "10.00", "lines": [{"item": "Pão", "tax_category": "ICMS 7", "quantity": "3", "unit_price": "3.33", "total": "10.00"}]}
 
 Each invoice is one line too. In a record, `line` is the sale's line that it came from, and `total` is
-`gross - discount + surcharge`.
+`gross - discount + surcharge`. A number is padded to its field's decimals, and a price gets only the extra
+digits that it needs.
 
     {"id":"7","paid":"10.00","records":[{"line":1,"item":"Pão","tax_category":"ICMS 7","repair":"price","quantity":"3.0000","unit_price":"3.332","gross":"10.00","discount":"0.00","surcharge":"0.00","total":"10.00"}]}
 
@@ -48,8 +50,9 @@ in the sale. A split shares its line's amounts in the same way, by its two recor
 If a sale has any of the three keys, even as 0, its records have `given_discount` and `freight` just
 before `total`. The given discount is the line's own plus its share of the coupon. `discount` is that
 plus any repair's, and `total` is `gross - discount + surcharge + freight`. Given amounts aren't
-repairs, so they need no permission, count toward no limit and don't change the `repair` label. But
-the equations do see them, so one such as `paid = sum(gross)` has to be rewritten to allow for them.
+repairs, so they need no permission, count toward no limit and don't change the `repair` label. No
+repair changes them. But the equations do see them, so one such as `paid = sum(gross)` has to be
+rewritten to allow for them.
 
 ### Merging repeated scans
     tmp/invoice-fit --profile examples/profile.json --merge sales.jsonl
@@ -60,9 +63,14 @@ of theirs. Lines in different tax categories stay apart, since no value may move
 
 The sale is then fitted as if it had been supplied that way. The coupon and the freight are shared after
 merging, and limits apply to a merged line as to any other. Merging isn't a repair and needs no
-permission, but a merged line may need a repair that its scans didn't. If the merged sale can't be
-fitted, it's answered exactly as without the option, with none of its lines merged. So is a sale that has
-to give up its splits if it's merged, but not as it was supplied (see "Which repair is chosen").
+permission, but a merged line may need a repair that its scans didn't. Either all of a sale's repeats are
+merged or none are, and it gets the first of these that's fitted.
+1. Merged.
+2. As supplied.
+3. Merged, without splits.
+4. As supplied, without splits.
+
+If none is fitted, the sale is reported exactly as it would be without the option.
 
 `line` still counts the lines as they were supplied. Each record of a merged line has the first of them
 there, and then lists them all: `"line":1,"merged_lines":[1,3,4]`. Other records don't have that key.
@@ -98,8 +106,9 @@ permitted and passes.
 4. The smallest discount or surcharge at the listed price, or else at a price next to the exact one.
    With such a new price, fewer price digits come before a smaller adjustment.
 
-If those together break a sale equation, lines get other repairs until it passes: other prices if
-that's enough, then splits too, and finally discounts and surcharges. Each line offers only a few
+If those together break a sale equation, lines get other repairs until it passes, even lines that passed
+by themselves: other prices if that's enough,
+then splits too, and finally discounts and surcharges. Each line offers only a few
 repairs, near its listed or its exact price. The gentlest passing combination has the fewest lines with
 a discount or a surcharge as a repair, and then the fewest splits. That's exact up to 1,000 combinations.
 With more, the search may miss the gentlest, or every one that passes. If it finds none, the sale gives
