@@ -1,6 +1,12 @@
 // Counts through combinations of choices, to find what no change to a single line leads to.
 part of balance
 
+// No count goes through more combinations than this, which keeps it to a few milliseconds.
+// `try_combinations` knows how many it has, and doesn't start if they're too many. `lighten` can't
+// know, since each one that passes lets it skip others, so it always starts, and stops after this
+// many. Both affect which invoice a sale gets, and rule 6 of NOTES.md promises this number.
+const max_combinations = 1_000
+
 // Some lines can only have gentler choices if they all change at once. Returns false if none did.
 fn Balance.take_back_together(edit self) -> Bool {
   claim if (old self).is_balanced() { @is_balanced() }
@@ -17,11 +23,8 @@ fn Balance.take_back_together(edit self) -> Bool {
 fn Balance.try_everything(edit self) -> Bool {
   claim if result { @is_balanced() }
 
-  @try_combinations(@choices.map(choices => choices.size), (_, _) => true)
+  @try_combinations(@choice_counts(), (_, _) => true)
 }
-
-// This keeps a sale that can't pass to a few milliseconds.
-const max_combinations = 1_000
 
 // Looks among each line's first `counts[line]` choices for a combination that passes and has a
 // wanted choice in it. Returns false, and changes nothing, if it finds none.
@@ -35,18 +38,21 @@ fn Balance.try_combinations(edit self, counts: [Int], is_wanted: fn(Size, Choice
   }
 
   before = copy @chosen
-  for combination in 0..combinations {
-    var rest = combination, has_wanted = false
-    for line, count in counts {
-      @choose(line, rest % count)
-      rest /= count
-      has_wanted = has_wanted or is_wanted(line, @current(line))
-    }
-
-    if has_wanted and @passes() { return true }
+  @choose_all(@first_combination())
+  loop {
+    if @has_choice(is_wanted) and @passes() { return true }
+    if not @choose_next(counts) { break }
   }
 
   @choose_all(before)
+  false
+}
+
+fn Balance.has_choice(self, is_wanted: fn(Size, Choice) -> Bool) -> Bool {
+  for line in 0..@chosen.size {
+    if is_wanted(line, @current(line)) { return true }
+  }
+
   false
 }
 
@@ -71,10 +77,11 @@ fn Balance.weight(self, chosen: [Size]) -> Int {
 fn Balance.lighten(edit self) -> Bool {
   claim if (old self).is_balanced() { @is_balanced() }
 
-  gentlest: List<Size> = List.filled(@chosen.size, 0)
+  gentlest = @first_combination()
   before = @weight(@chosen)
   if before == @weight(gentlest) { return false }
 
+  counts = @choice_counts()
   var best = copy @chosen, least = before
   @choose_all(gentlest)
   for _ in 0..max_combinations {
@@ -83,29 +90,37 @@ fn Balance.lighten(edit self) -> Bool {
       least = @weight(best)
     }
 
-    if not @choose_next_below(least) { break }
+    if not @choose_next(counts, lighter_than: least) { break }
   }
 
   @choose_all(best)
   least < before
 }
 
-// Counts through the combinations as an odometer does, skipping those that weigh `limit` or more. A
-// line's later choices are never lighter. Returns false after the last combination.
-fn Balance.choose_next_below(edit self, limit: Int) -> Bool {
-  lines = @chosen.size
+fn Balance.choice_counts(self) -> List<Int> { @choices.map(choices => choices.size) }
+
+// Every line has its gentlest choice.
+fn Balance.first_combination(self) -> List<Size> { List.filled(@chosen.size, 0) }
+
+// Counts through each line's first `counts[line]` choices as an odometer does, skipping any
+// combination that's too heavy. Returns false after the last one.
+fn Balance.choose_next(edit self, counts: [Int], lighter_than: Int? = none) -> Bool {
   var weight = @weight(@chosen)
-  for line in 0..lines {
-    others = weight - @current(line).weight(lines)
+  for line, count in counts {
+    others = weight - @current(line).weight(counts.size)
     next = @chosen[line] + 1
-    if next < @choices[line].size and others + @choices[line][next].weight(lines) < limit {
+
+    // A line's later choices are never lighter, so if the next is too heavy, they all are.
+    if next < count and is_below(others + @choices[line][next].weight(counts.size), lighter_than) {
       @choose(line, next)
       return true
     }
 
     @choose(line, 0)
-    weight = others + @current(line).weight(lines)
+    weight = others + @current(line).weight(counts.size)
   }
 
   false
 }
+
+fn is_below(weight: Int, limit: Int?) -> Bool { weight < (limit else return true) }
