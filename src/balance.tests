@@ -130,8 +130,9 @@ test "a few digits never rule out a change that the exact sums would take" {
     choice = rng.below(choices[line].size)
     miss = balance.miss(balance.sums, gauges)
     best_case = balance.best_case(balance.standing(miss), line, choice, gauges)
-    expect best_case <= balance.miss(balance.sums_with(line, choice), gauges).compare(miss)
-    if best_case > 0 { ruled_out += 1 }
+    exact = balance.miss(balance.sums_with(line, choice), gauges).progress_from(miss)
+    expect Int(best_case) <= Int(exact)
+    if best_case is :further { ruled_out += 1 }
     balance.choose(line, choice)
   }
 

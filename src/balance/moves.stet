@@ -45,7 +45,7 @@ fn Balance.move_nearer(edit self, gauges: [Equation]) -> Bool {
     if not @is_worth_moving(@best_case(now, line, choice, gauges), line, choice) { continue }
 
     offered = @miss(@sums_with(line, choice), gauges)
-    if @is_worth_moving(offered.compare(miss), line, choice) {
+    if @is_worth_moving(offered.progress_from(miss), line, choice) {
       @choose(line, choice)
       miss = offered
       now = @standing(miss)
@@ -56,11 +56,14 @@ fn Balance.move_nearer(edit self, gauges: [Equation]) -> Bool {
   has_moved
 }
 
-// `order` compares the choice's miss with the current one. An equation that rounds a sum may not
-// notice one line's change, so a tie goes to the choice that multiplies out better. Every move
-// lowers the miss or the rounding, so moves run out.
-fn Balance.is_worth_moving(self, order: Int, line: Size, choice: Size) -> Bool {
-  order < 0 or (order == 0 and @is_more_exact(line, choice))
+// An equation that rounds a sum may not notice one line's change, so a tie goes to the choice that
+// multiplies out better. Every move lowers the miss or the rounding, so moves run out.
+fn Balance.is_worth_moving(self, progress: Progress, line: Size, choice: Size) -> Bool {
+  match progress {
+    :nearer => true
+    :level => @is_more_exact(line, choice)
+    :further => false
+  }
 }
 
 // Gives each line its gentlest choice with which the sale still passes. Returns false if none
@@ -72,7 +75,7 @@ fn Balance.take_back(edit self) -> Bool {
   var now = @standing(passing), has_changed = false
   for line in 0..@chosen.size {
     for choice in 0..@chosen[line] {
-      if @best_case(now, line, choice, @profile.sale_equations) > 0 { continue }
+      if @best_case(now, line, choice, @profile.sale_equations) is :further { continue }
       if @passes_with(line, choice) {
         @choose(line, choice)
         now = @standing(passing)

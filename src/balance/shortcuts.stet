@@ -26,9 +26,14 @@ fn Balance.standing(self, miss: Miss) -> Standing {
   Standing { sums, miss: Miss { ..miss, gap: miss.gap.shortened(:ceiling) }, equations }
 }
 
-// Returns 1 if this choice is sure to leave the sale further from passing, 0 if it's sure to get no
-// nearer, and otherwise -1.
-fn Balance.best_case(self, now: Standing, line: Size, choice: Size, gauges: [Equation]) -> Int {
+// The exact sums never show better progress for this choice, but may show worse.
+fn Balance.best_case(
+  self,
+  now: Standing,
+  line: Size,
+  choice: Size,
+  gauges: [Equation],
+) -> Progress {
   (removed, inserted) = (@current(line).rough_sums, @choices[line][choice].rough_sums)
   var least = Miss { broken: 0, gap: Fraction.of(0) }
   for at in now.equations {
@@ -38,8 +43,8 @@ fn Balance.best_case(self, now: Standing, line: Size, choice: Size, gauges: [Equ
 
     least.broken += 1
     if gauges[at].least_gap(inputs) is some(gap) { least.gap = least.gap.plus(gap) }
-    if least.compare(now.miss) > 0 { break }
+    if least.progress_from(now.miss) is :further { return :further }
   }
 
-  least.compare(now.miss)
+  least.progress_from(now.miss)
 }

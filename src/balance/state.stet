@@ -80,8 +80,12 @@ fn Balance.choose_all(edit self, wanted: [Size]) {
 // How far a sale is from passing its equations.
 type Miss { broken: Int, gap: Fraction }
 
-fn Miss.compare(self, other: Miss) -> Int {
-  if @broken != other.broken { (@broken - other.broken).sign() } else { @gap.compare(other.gap) }
+// Where a change leaves a sale, on its way to passing. The best comes first.
+type Progress = nearer | level | further
+
+fn Miss.progress_from(self, before: Miss) -> Progress {
+  order = if @broken != before.broken { @broken - before.broken } else { @gap.compare(before.gap) }
+  if order < 0 { :nearer } else if order == 0 { :level } else { :further }
 }
 
 // `gauges` has an equation for each sale equation, whose gap counts if that one is broken.
