@@ -13,8 +13,9 @@ part proofs/balance
 import ./equation { Equation }
 import ./fraction { Fraction, exact_list }
 import ./interval { Interval }
+import ./intrusion { Intrusion, Kind, Stage, Weight }
 import ./number
-import ./plan { Intrusion, Plan, work_together, written_up_to }
+import ./plan { Plan, work_together, written_up_to }
 import ./profile { Profile }
 import ./ratio { Ratio }
 import ./record { Record }
@@ -26,9 +27,9 @@ pub fn plans(profile: Profile, sale: Sale) -> List<Plan>? {
   claim if result is some(chosen) { work_together(chosen, profile, sale) }
 
   found = sale.lines.map(line => choices_for(profile, line))
-  for stage in 1..=3 {
+  for stage in Stage.all {
     // A stage that adds no choice would only repeat the one before it.
-    if stage > 1 and not found.any(choices => adds_choice(stage, choices)) { continue }
+    if stage is not :prices and not found.any(choices => adds_choice(stage, choices)) { continue }
 
     allowed = found.map(choices => up_to(stage, choices))
     if plans_among(profile, sale, allowed) is some(chosen) { return chosen }
@@ -38,12 +39,19 @@ pub fn plans(profile: Profile, sale: Sale) -> List<Plan>? {
 }
 
 // A line that needs a later stage by itself keeps its choices from that one.
-fn up_to(stage: Int, choices: [Choice]) -> List<Choice> {
-  choices.filter(choice => choice.stage() <= max(stage, choices[0].stage()))
+fn up_to(stage: Stage, choices: [Choice]) -> List<Choice> {
+  choices.filter(
+    choice => not (choice.kind.stage.is_after(stage) and is_avoidable(choice, choices))
+  )
 }
 
-fn adds_choice(stage: Int, choices: [Choice]) -> Bool {
-  choices.any(choice => choice.stage() == stage and choices[0].stage() < stage)
+fn adds_choice(stage: Stage, choices: [Choice]) -> Bool {
+  choices.any(choice => choice.kind.stage == stage and is_avoidable(choice, choices))
+}
+
+// Whether the line has a choice from an earlier stage.
+fn is_avoidable(choice: Choice, choices: [Choice]) -> Bool {
+  choice.kind.stage.is_after(choices[0].kind.stage)
 }
 
 fn plans_among(profile: Profile, sale: Sale, take choices: List<List<Choice>>) -> List<Plan>? {

@@ -1,6 +1,7 @@
 // The ways to write one line of a sale. Whatever numbers a plan holds, its records keep the line's
 // quantity, total and given amounts, so the search for a plan can't get those wrong.
 import ./apportion
+import ./intrusion { Intrusion, Kind }
 import ./number { Decimals, Number }
 import ./profile { Profile }
 import ./record { Record, Target, target_of }
@@ -104,6 +105,7 @@ fn Split.has_adjacent_prices(self, profile: Profile) -> Bool {
     and @low_price % number.step(@decimals) == 0
 }
 
+// The label that's printed on a record.
 pub type Repair = unchanged | price | split | discount | surcharge
 
 // Whether these records are the repair that they're called, and the profile permits it.
@@ -153,32 +155,41 @@ spec fn are_adjacent(profile: Profile, low: Int, high: Int) -> Bool {
   }
 }
 
-pub fn Plan.repair(self, profile: Profile, line: Line) -> Repair {
-  match self {
-    :whole(_, gross) if gross > line.gross() => :discount
-    :whole(_, gross) if gross < line.gross() => :surcharge
-    :whole(price, _) if price == line.unit_price and profile.unit_price.fits(price) => :unchanged
-    :whole(_, _) => :price
-    :split(_) => :split
+pub fn Plan.kind(self, line: Line) -> Kind {
+  :whole(price, gross) = self else return :split
+  if gross == line.gross() {
+    if price == line.unit_price { :listed_price } else { :new_price }
+  } else {
+    if price == line.unit_price { :adjustment } else { :adjustment_with_new_price }
   }
 }
 
-// Orders the plans for a line: by the kind of repair, then by the price's decimals, and then by the
-// size of the change. Lower is gentler.
-pub type Intrusion = (Int, Decimals, i128)
-
-pub fn Plan.intrusion(self, profile: Profile, line: Line) -> Intrusion {
-  match self {
-    :split(split) => (2, split.decimals, 0)
-    :whole(price, gross) => {
-      decimals = max(number.decimals_needed(price), profile.unit_price.decimals)
-      change = (price - line.unit_price).abs()
-      adjustment = (gross - line.gross()).abs()
-      if adjustment == 0 {
-        if change == 0 { (0, 0, 0) } else { (1, decimals, change) }
-      } else {
-        if change == 0 { (3, 0, adjustment) } else { (4, decimals, adjustment) }
-      }
+pub fn Plan.repair(self, profile: Profile, line: Line) -> Repair {
+  match @kind(line) {
+    :listed_price if profile.unit_price.fits(line.unit_price) => :unchanged
+    :listed_price | :new_price => :price
+    :split => :split
+    :adjustment | :adjustment_with_new_price => if @adjustment(line) > 0 {
+      :discount
+    } else {
+      :surcharge
     }
   }
+}
+
+pub fn Plan.intrusion(self, profile: Profile, line: Line) -> Intrusion {
+  kind = @kind(line)
+  match self {
+    :split(split) => Intrusion(kind, split.decimals, change: 0)
+    :whole(price, _) => {
+      decimals = max(number.decimals_needed(price), profile.unit_price.decimals)
+      change = if kind.stage is :adjustments { @adjustment(line) } else { price - line.unit_price }
+      Intrusion(kind, if price == line.unit_price { 0 } else { decimals }, change.abs())
+    }
+  }
+}
+
+// This is above 0 for a discount, and below 0 for a surcharge.
+fn Plan.adjustment(self, line: Line) -> i128 {
+  if self is :whole(_, gross) { gross - line.gross() } else { 0 }
 }

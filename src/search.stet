@@ -21,7 +21,7 @@ type Attempt =
   | adjustment_with_new_price(Decimals)
   | opposite_adjustment(Decimals)  // the larger of that attempt's two, for a sale equation too
 
-// The least intrusive comes first.
+// They follow the order of `intrusion.Kind`, so the least intrusive comes first.
 fn attempts(profile: Profile) -> List<Attempt> {
   claim result.first() is some(:as_listed)
 

@@ -3,14 +3,12 @@ part of balance
 
 type Choice {
   plan: Plan,
+  kind: Kind,
   intrusion: Intrusion,
   sums: Sums,  // what its records add to the sale's
   rough_sums: RoughSums,
   rounding: Fraction,  // how far their gross is from quantity times price
 }
-
-// The spec's order of repairs: 1 for a price, 2 for a split and 3 for an adjustment.
-fn Choice.stage(self) -> Int { @intrusion.0.clamp(1, 3) }
 
 fn choices_for(profile: Profile, line: Line) -> List<Choice> {
   claim every choice in result { choice.is_for(profile, line) }
@@ -28,6 +26,7 @@ fn choices_for(profile: Profile, line: Line) -> List<Choice> {
     for entry in records { rounding = rounding.plus(entry.rounding_error()) }
     choices.push(Choice {
       plan,
+      kind: plan.kind(line),
       intrusion: plan.intrusion(profile, line),
       sums,
       rough_sums: roughly(sums),

@@ -56,19 +56,9 @@ fn Balance.has_choice(self, is_wanted: fn(Size, Choice) -> Bool) -> Bool {
   false
 }
 
-// Added up, these order the combinations for a sale of this many lines: by their adjustments, since
-// one of those outweighs splitting every line, and then by their splits.
-fn Choice.weight(self, lines: Size) -> Int {
-  match @stage() {
-    1 => 0
-    2 => 1
-    else => lines + 1
-  }
-}
-
-fn Balance.weight(self, chosen: [Size]) -> Int {
-  var weight = 0
-  for line, choice in chosen { weight += @choices[line][choice].weight(chosen.size) }
+fn Balance.weight(self, chosen: [Size]) -> Weight {
+  var weight = Weight {}
+  for line, choice in chosen { weight = weight.plus(@choices[line][choice].kind) }
   weight
 }
 
@@ -104,23 +94,23 @@ fn Balance.first_combination(self) -> List<Size> { List.filled(@chosen.size, 0) 
 
 // Counts through each line's first `counts[line]` choices as an odometer does, skipping any
 // combination that's too heavy. Returns false after the last one.
-fn Balance.choose_next(edit self, counts: [Int], lighter_than: Int? = none) -> Bool {
+fn Balance.choose_next(edit self, counts: [Int], lighter_than: Weight? = none) -> Bool {
   var weight = @weight(@chosen)
   for line, count in counts {
-    others = weight - @current(line).weight(counts.size)
+    others = weight.minus(@current(line).kind)
     next = @chosen[line] + 1
 
     // A line's later choices are never lighter, so if the next is too heavy, they all are.
-    if next < count and is_below(others + @choices[line][next].weight(counts.size), lighter_than) {
+    if next < count and is_below(others.plus(@choices[line][next].kind), lighter_than) {
       @choose(line, next)
       return true
     }
 
     @choose(line, 0)
-    weight = others + @current(line).weight(counts.size)
+    weight = others.plus(@current(line).kind)
   }
 
   false
 }
 
-fn is_below(weight: Int, limit: Int?) -> Bool { weight < (limit else return true) }
+fn is_below(weight: Weight, limit: Weight?) -> Bool { weight < (limit else return true) }
