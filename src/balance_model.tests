@@ -151,8 +151,10 @@ fn tally(ways: [Way]) -> (Int, Int) {
 
 fn SaleCase.fitted(self) -> List<Way>? {
   profile = @lines[0].profile(@rules.map(rule => rule.source))
-  invoice = fit.fit(profile, @sale()) catch _ { return none }
-  invoice.rows.chunks_by(row => row.line_number).map(rows => way_of(rows.map(row => row.record)))
+  fitted = fit.fit(profile, @sale()) catch _ { return none }
+  fitted.invoice.rows
+    .chunks_by(row => row.line_number)
+    .map(rows => way_of(rows.map(row => row.record)))
 }
 
 // The lines share the first one's profile, and each can be fitted by itself.

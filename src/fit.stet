@@ -1,6 +1,7 @@
 // Turns a sale into an invoice, or says why it can't.
 import ./balance
-import ./invoice { Invoice }
+import ./invoice { Invoice, is_right }
+import ./merge { LineNumbers, Merged }
 import ./number { Number }
 import ./plan { Plan, listed_plan, work_together, written_up_to }
 import ./profile { Field, Profile }
@@ -16,38 +17,65 @@ fn Unfixable.in_line(self, at: Size, line: Line) -> Unfixable {
   Unfixable { reason: "line {at + 1} ({line.item}): {@reason}" }
 }
 
-pub fn fit(profile: Profile, sale: Sale) -> Invoice fails Unfixable {
-  claim if succeeds {
-    invoice.is_right(result, sharing.share(sale, profile.amount.decimals), profile)
+// `line_numbers` is none if the invoice is for the sale as it was supplied.
+pub data Fitted { invoice: Invoice, line_numbers: LineNumbers? }
+
+// Returns the first of these that's fitted: merged, as supplied, merged without splits, and as
+// supplied without splits. A search that starts from the lines' splits can get stuck where one
+// without them doesn't. But giving them up can cost a sale adjustments, so that comes last.
+pub fn fit(profile: Profile, supplied: Sale, should_merge: Bool = false) -> Fitted fails Unfixable {
+  claim if succeeds and result.line_numbers is none {
+    is_right(result.invoice, sharing.share(supplied, profile.amount.decimals), profile)
   }
 
-  // A sale that already passes is never reported, and none of its numbers change.
-  claim if has_sound_amounts(profile, sale)
-      and sharing.share(sale, profile.amount.decimals) returns shared
+  claim if succeeds and result.line_numbers is some(line_numbers) {
+    should_merge
+      and merge.repeats(supplied) is some(merged)
+      and line_numbers == merged.line_numbers
+      and is_right(result.invoice, sharing.share(merged.sale, profile.amount.decimals), profile)
+  }
+
+  // A sale that already passes is never reported, and only merging changes any of its numbers.
+  claim if has_sound_amounts(profile, supplied)
+      and sharing.share(supplied, profile.amount.decimals) returns shared
       and passes_as_listed(profile, shared) {
-    succeeds and is_as_listed(result, shared)
+    succeeds and (should_merge or is_as_listed(result.invoice, shared))
   }
 
-  fit_once(profile, sale) catch e { fit_again(profile, sale) else fail e }
+  merged = if should_merge { merge.repeats(supplied) } else { none }
+  merged_or_as_supplied(profile, merged, supplied) catch unfixable {
+    if not profile.repairs.split { fail unfixable }
+    merged_or_as_supplied(profile.without_splits(), merged, supplied) catch _ { fail unfixable }
+  }
 }
 
-// A search that starts from the lines' splits can get stuck where one without them doesn't.
-fn fit_again(profile: Profile, sale: Sale) -> Invoice? {
-  if not profile.repairs.split { return none }
-  fit_once(profile.without_splits(), sale) catch _ { none }
-}
-
-// Returns none if the sale is to be answered as it was supplied. Giving up splits can cost it
-// adjustments, so that comes after giving up merging.
-pub fn fit_merged(profile: Profile, merged: Sale, supplied: Sale) -> Invoice? {
-  claim if result is some(chosen) {
-    fit(profile, merged) returns fitted and identical(fitted, chosen)
+// A failure is always about the sale as it was supplied.
+fn merged_or_as_supplied(profile: Profile, merged: Merged?, supplied: Sale) -> Fitted {
+  if merged is some(repeats) {
+    found = attempt(profile, repeats.sale) catch _ { none }
+    if take found is some(invoice) {
+      return Fitted { invoice, line_numbers: repeats.line_numbers }
+    }
   }
 
-  fit_once(profile, merged) catch _ {
-    unsplit = try fit_again(profile, merged)
-    _ = fit_once(profile, supplied) catch _ { return unsplit }
-    return none
+  Fitted { invoice: attempt(profile, supplied), line_numbers: none }
+}
+
+// With merging, a sale gets either the invoice that it would if staff had added up its repeats, or
+// the very answer that it would without merging.
+pub proof fn merging_gives_no_new_answer(profile: Profile, supplied: Sale) {
+  claim if fit(profile, supplied, true) returns chosen and chosen.line_numbers is not none {
+    merge.repeats(supplied) is some(merged)
+      and fit(profile, merged.sale) returns by_hand
+      and identical(by_hand.invoice, chosen.invoice)
+  }
+
+  claim if fit(profile, supplied, true) returns chosen and chosen.line_numbers is none {
+    fit(profile, supplied) returns plain and identical(plain, chosen)
+  }
+
+  claim if fit(profile, supplied, true) fails Unfixable(refused) {
+    fit(profile, supplied) fails Unfixable(plain) and plain == refused
   }
 }
 
@@ -62,9 +90,10 @@ pub proof fn splits_lose_no_invoice(forbidding: Profile, permitting: Profile, sa
   claim if fit(forbidding, sale) returns _ { not (fit(permitting, sale) fails _) }
 }
 
-fn fit_once(profile: Profile, sale: Sale) -> Invoice fails Unfixable {
+// Fits just this sale under just this profile, with nothing to fall back on.
+fn attempt(profile: Profile, sale: Sale) -> Invoice fails Unfixable {
   claim if succeeds {
-    invoice.is_right(result, sharing.share(sale, profile.amount.decimals), profile)
+    is_right(result, sharing.share(sale, profile.amount.decimals), profile)
   }
 
   claim if has_sound_amounts(profile, sale)
@@ -76,14 +105,15 @@ fn fit_once(profile: Profile, sale: Sale) -> Invoice fails Unfixable {
   check_field("the amount paid", sale.paid, profile.amount)
   if sale.has_given_amounts() { check_shareable(profile, sale) }
   check_lines_add_up(profile, sale)
-  fit_shared(profile, sharing.share(sale, profile.amount.decimals))
+  repair_lines(profile, sharing.share(sale, profile.amount.decimals))
 }
 
-fn fit_shared(profile: Profile, sale: Sale) -> Invoice {
+// The sale's coupon and freight have already been shared between its lines.
+fn repair_lines(profile: Profile, sale: Sale) -> Invoice {
   proved require sale.amount_due() == sale.paid, profile.amount.can_hold(sale.paid)
   proved require sharing.is_fair(sale, profile.amount.decimals)
 
-  claim if succeeds { invoice.is_right(result, sale, profile) }
+  claim if succeeds { is_right(result, sale, profile) }
   claim if passes_as_listed(profile, sale) { succeeds and is_as_listed(result, sale) }
 
   // The final check never refuses what the search chose.

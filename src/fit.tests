@@ -82,7 +82,7 @@ test "a coupon or freight that can't be shared is reported" {
 test "the lines may add up to more than any field holds, if the coupon takes enough off" {
   widest = Profile { ..profile_of(), amount: Field { whole_digits: 18, decimals: 15 } }
   line = "9e8 x 1e9 = 9e17"
-  expect fit(widest, charged([line, line], "9e17", "2", "900000000000000002")).rows
+  expect fit(widest, charged([line, line], "9e17", "2", "900000000000000002")).invoice.rows
       .map(row => number.text(row.record.total))
     == ["450000000000000001", "450000000000000001"]
 }

@@ -33,7 +33,7 @@ type OutputLost { cause: io.Error }
 
 fn main() -> u8 {
   options = cli.read<Options>("invoice-fit") catch e { return cli.report(e) }
-  rules = profile.read(io.read(options.profile.path())) catch e {
+  profile = profile.read(io.read(options.profile.path())) catch e {
     report(match e {
       io.Error(error) => "{error}"
       json.Error(error) => "bad profile: {describe(error)}"
@@ -43,11 +43,11 @@ fn main() -> u8 {
     return unusable_input
   }
 
-  answer_all(rules, options.merge, options.sales?.path())
+  answer_all(profile, options.merge, options.sales?.path())
 }
 
 // Returns the exit code.
-fn answer_all(rules: Profile, should_merge: Bool, sales: Path?) -> u8 {
+fn answer_all(profile: Profile, should_merge: Bool, sales: Path?) -> u8 {
   claim never uses Stdout except [answer]
 
   var line_number = 0, fitted = 0, reported = 0
@@ -59,7 +59,7 @@ fn answer_all(rules: Profile, should_merge: Bool, sales: Path?) -> u8 {
 
     line_number += 1
     if line.trim().is_empty() { return }
-    if answer(rules, should_merge, line, line_number) { fitted += 1 } else { reported += 1 }
+    if answer(profile, should_merge, line, line_number) { fitted += 1 } else { reported += 1 }
   }) catch e {
     (exit_code, message) = match e {
       io.Error(error) => (unusable_input, "{error}")
@@ -75,7 +75,7 @@ fn answer_all(rules: Profile, should_merge: Bool, sales: Path?) -> u8 {
 }
 
 // Prints the invoice for one line of input and returns true, or else reports why there's none.
-fn answer(rules: Profile, should_merge: Bool, line: [u8], line_number: Int) -> Bool {
+fn answer(profile: Profile, should_merge: Bool, line: [u8], line_number: Int) -> Bool {
   claim if succeeds and result {
     io.write_stdout.calls.size == 1 and io.write_stdout returned _
   }
@@ -83,14 +83,11 @@ fn answer(rules: Profile, should_merge: Bool, line: [u8], line_number: Int) -> B
   claim if succeeds and not result { io.write_stdout never called and report called }
   claim never uses Stdout except [io.write_stdout]
   claim before io.write_stdout(bytes) {
-    (printed_invoice(rules, line) returns text and bytes == text.bytes + ['\n'])
-      or (should_merge
-        and merged_invoice(rules, line) returns _
-        and merged_invoice(rules, line) is some(merged)
-        and bytes == merged.bytes + ['\n'])
+    (invoice_json(profile, should_merge, line) returns text and bytes == text.bytes + ['\n'])
+      or (invoice_json(profile, false, line) returns plain and bytes == plain.bytes + ['\n'])
   }
 
-  text = invoice_for(rules, should_merge, line) catch e {
+  text = isolate_sale(profile, should_merge, line) catch e {
     problem = match e {
       Refused(refused) => refused.reason
       tasks.StopReport(stop) => "not fitted, by a fault in this program: {stop}{place_of_stop()}"
@@ -105,52 +102,40 @@ fn answer(rules: Profile, should_merge: Bool, line: [u8], line_number: Int) -> B
   true
 }
 
-// A panic ends only the attempt that it's in, and the rest of the batch is still answered.
-fn invoice_for(rules: Profile, should_merge: Bool, line: [u8]) -> Text {
+// A panic ends only the work on this sale, and the rest of the batch is still answered.
+fn isolate_sale(profile: Profile, should_merge: Bool, line: [u8]) -> Text {
   // A sale is only refused if it would be without merging, and for the same reason.
   claim if fails Refused(refused) {
-    printed_invoice(rules, line) fails Refused(plain) and plain == refused
+    invoice_json(profile, false, line) fails Refused(plain) and plain == refused
   }
 
-  if should_merge {
+  tasks.isolated(() => invoice_json(profile, should_merge, line)) catch tasks.StopReport(stop) {
+    if not should_merge { fail stop }
+
     // Not even a fault may cost a sale the invoice that it would get without merging.
-    merged = tasks.isolated(() => merged_invoice(rules, line)) catch tasks.StopReport(_) { none }
-    if merged is some(text) { return text }
+    tasks.isolated(() => invoice_json(profile, false, line))
   }
-
-  tasks.isolated(() => printed_invoice(rules, line))
 }
 
-// Gives no reason when it returns none, since reports are about the sale as it was supplied.
-fn merged_invoice(rules: Profile, line: [u8]) -> Text? {
-  claim if result is some(text) {
-    sale.read(line) returns given
-      and merge.repeats(given) is some(merged)
-      and merged.accounts_for(given)
-      and fit.fit_merged(rules, merged.sale, given) is some(fitted)
-      and is_right(fitted, sharing.share(merged.sale, rules.amount.decimals), rules)
-      and json.try_decode<output.PrintedInvoice>(text) is some(printed)
-      and output.shows_invoice(rules, printed, fitted)
-      and output.shows_line_numbers(printed, fitted, merged.line_numbers)
-  }
-
-  given = sale.read(line) catch _ { return none }
-  merged = try merge.repeats(given)
-  fitted = try fit.fit_merged(rules, merged.sale, given)
-  output.json_line(rules, fitted, merged.line_numbers)
-}
-
-fn printed_invoice(rules: Profile, line: [u8]) -> Text {
+fn invoice_json(profile: Profile, should_merge: Bool, line: [u8]) -> Text {
   claim if succeeds {
-    sale.read(line) returns given
-      and fit.fit(rules, given) returns fitted
-      and is_right(fitted, sharing.share(given, rules.amount.decimals), rules)
+    sale.read(line) returns supplied
+      and fit.fit(profile, supplied, should_merge) returns fitted
+      and (if fitted.line_numbers is some(line_numbers) {
+        should_merge
+          and merge.repeats(supplied) is some(merged)
+          and merged.accounts_for(supplied)
+          and line_numbers == merged.line_numbers
+          and is_right(fitted.invoice, sharing.share(merged.sale, profile.amount.decimals), profile)
+      } else {
+        is_right(fitted.invoice, sharing.share(supplied, profile.amount.decimals), profile)
+      })
       and json.try_decode<output.PrintedInvoice>(result) is some(printed)
-      and output.shows_invoice(rules, printed, fitted)
-      and output.shows_line_numbers(printed, fitted, none)
+      and output.shows_invoice(profile, printed, fitted.invoice)
+      and output.shows_line_numbers(printed, fitted.invoice, fitted.line_numbers)
   }
 
-  given = sale.read(line) catch e {
+  supplied = sale.read(line) catch e {
     verdict = if sale.id_in(line) is some(id) {
       "sale {id} is not valid"
     } else {
@@ -160,11 +145,11 @@ fn printed_invoice(rules: Profile, line: [u8]) -> Text {
     fail Refused { reason: "{verdict}: {describe(e)}" }
   }
 
-  fitted = fit.fit(rules, given) catch e {
-    fail Refused { reason: "sale {given.id} is unfixable: {e.reason}" }
+  fitted = fit.fit(profile, supplied, should_merge) catch e {
+    fail Refused { reason: "sale {supplied.id} is unfixable: {e.reason}" }
   }
 
-  output.json_line(rules, fitted, none)
+  output.json_line(profile, fitted.invoice, fitted.line_numbers)
 }
 
 fn place_of_stop() -> Text {

@@ -15,7 +15,7 @@ fn sale_json(id: Str, quantity: Str, unit_price: Str, total: Str) -> Text {
   "\{\"id\":\"{id}\",\"paid\":{total},\"lines\":[\{\"item\":\"Pão\",\"tax_category\":\"T1\",{numbers}}]}\n"
 }
 
-const invoice_json: Text = `{"id":"A","paid":"3.00","records":[{"line":1,"item":"Pão",`
+const invoice_of_a: Text = `{"id":"A","paid":"3.00","records":[{"line":1,"item":"Pão",`
   + `"tax_category":"T1","repair":"unchanged","quantity":"2.0000","unit_price":"1.50",`
   + `"gross":"3.00","discount":"0.00","surcharge":"0.00","total":"3.00"}]}`
   + "\n"
@@ -25,7 +25,7 @@ test "a sale is read from a file or from standard input" with scenarios {
     sales = sale_json("A", "2", "1.5", "3")
     write_file("sales.jsonl", sales)
     expected = CommandResult {
-      stdout: invoice_json,
+      stdout: invoice_of_a,
       stderr: "invoice-fit: 1 sale fitted, 0 reported\n",
     }
 
@@ -43,7 +43,7 @@ test "bad sales are reported, and the others are still fitted" with scenarios {
       + sale_json("A", "2", "1.5", "3")
     expect run_command("-p profile.json", input: sales) == CommandResult {
       exit_code: 1,
-      stdout: invoice_json,
+      stdout: invoice_of_a,
       stderr: """
         invoice-fit: input line 1: sale B is unfixable: line 1 (Pão): 3 at 3.33 for 20.00 breaks `gross = round(quantity * unit_price, 2)`, and no permitted repair was found
         invoice-fit: input line 3: sale C is not valid: line 1: quantity must be more than 0
@@ -64,7 +64,7 @@ test "an invalid sale's report has its id, and counts its lines from 1" with sce
       + sale_json("A", "2", "1.5", "3")
     expect run_command("-p profile.json", input: sales) == CommandResult {
       exit_code: 1,
-      stdout: invoice_json,
+      stdout: invoice_of_a,
       stderr: """
         invoice-fit: input line 1: sale NF-77 is not valid: line 2: quantity must be 0 or more, with up to 18 digits before a point and 15 after it
         invoice-fit: input line 2: sale NF-79 is not valid: line 1: ncm isn't allowed here
@@ -77,8 +77,8 @@ test "an invalid sale's report has its id, and counts its lines from 1" with sce
 }
 
 fn refusal(input: Str) -> Text {
-  rules = samples.profile_of()
-  _ = printed_invoice(rules, input) catch e { return e.reason }
+  profile = samples.profile_of()
+  _ = invoice_json(profile, false, input) catch e { return e.reason }
   "it was fitted"
 }
 
@@ -191,11 +191,11 @@ test "the example shows each repair" with scenarios {
 // No profile that's read can panic, so this one's equation asks for a value that records don't
 // have.
 fn faulty_profile() -> Profile {
-  var rules = samples.profile_of() catch _ { panic("it parses") }
+  var profile = samples.profile_of() catch _ { panic("it parses") }
   names = record.input_names.map(name => name) + ["missing"]
   faulty = equation.parse("missing = 0", names) catch _ { panic("it parses") }
-  rules.record_equations.push(faulty)
-  rules
+  profile.record_equations.push(faulty)
+  profile
 }
 
 fn main_with_a_fault() -> u8 { answer_all(faulty_profile(), false, none) }
