@@ -1,49 +1,45 @@
 // These tests run the real main on a simulated machine.
 import sim
 import server/scenarios { CommandResult, run_command, write_file }
+import ./command
 import ./equation
-import ./owner_cases
+import ./example
 import ./record
 import ./samples
+import ./shorthand
 
-fn with_tool(scene: fn()) {
-  scenarios.run(main, autostart: false, files: [("profile.json", samples.profile_json())], scene)
-}
+const sale_of_nothing: Text = shorthand.sale("C|1||", ["Pão|T1|0|1||1"])
 
-fn sale_json(id: Str, quantity: Str, unit_price: Str, total: Str) -> Text {
-  numbers = `"quantity":` + "{quantity},\"unit_price\":{unit_price},\"total\":{total}"
-  "\{\"id\":\"{id}\",\"paid\":{total},\"lines\":[\{\"item\":\"Pão\",\"tax_category\":\"T1\",{numbers}}]}\n"
-}
+// These two are spelled out, and the sale's numbers aren't quoted as shorthand's are.
+const sale_a: Text = `{"id":"A","paid":3,"lines":[{"item":"Pão","tax_category":"T1",`
+  + `"quantity":2,"unit_price":1.5,"total":3}]}`
+  + "\n"
 
-const invoice_of_a: Text = `{"id":"A","paid":"3.00","records":[{"line":1,"item":"Pão",`
+const invoice_a: Text = `{"id":"A","paid":"3.00","records":[{"line":1,"item":"Pão",`
   + `"tax_category":"T1","repair":"unchanged","quantity":"2.0000","unit_price":"1.50",`
   + `"gross":"3.00","discount":"0.00","surcharge":"0.00","total":"3.00"}]}`
   + "\n"
 
 test "a sale is read from a file or from standard input" with scenarios {
-  with_tool(() => {
-    sales = sale_json("A", "2", "1.5", "3")
-    write_file("sales.jsonl", sales)
+  command.with_profile(example.profile(), () => {
+    write_file("sales.jsonl", sale_a)
     expected = CommandResult {
-      stdout: invoice_of_a,
+      stdout: invoice_a,
       stderr: "invoice-fit: 1 sale fitted, 0 reported\n",
     }
 
     expect run_command("--profile profile.json sales.jsonl") == expected
-    expect run_command("-p profile.json", input: sales) == expected
+    expect run_command("-p profile.json", input: sale_a) == expected
   })
 }
 
 test "bad sales are reported, and the others are still fitted" with scenarios {
-  with_tool(() => {
-    sales = sale_json("B", "3", "3.33", "20")
-      + "\n"
-      + sale_json("C", "0", "1", "1")
-      + "\{\n"
-      + sale_json("A", "2", "1.5", "3")
+  command.with_profile(example.profile(), () => {
+    sales =
+      shorthand.sale("B|20||", ["Pão|T1|3|3.33||20"]) + "\n" + sale_of_nothing + "\{\n" + sale_a
     expect run_command("-p profile.json", input: sales) == CommandResult {
       exit_code: 1,
-      stdout: invoice_of_a,
+      stdout: invoice_a,
       stderr: """
         invoice-fit: input line 1: sale B is unfixable: line 1 (Pão): 3 at 3.33 for 20.00 breaks `gross = round(quantity * unit_price, 2)`, and no permitted repair was found
         invoice-fit: input line 3: sale C is not valid: line 1: quantity must be more than 0
@@ -56,15 +52,15 @@ test "bad sales are reported, and the others are still fitted" with scenarios {
 }
 
 test "an invalid sale's report has its id, and counts its lines from 1" with scenarios {
-  with_tool(() => {
+  command.with_profile(example.profile(), () => {
     beer = "Cerveja|ICMS 7|2|4.50||9.00"
-    sales = owner_cases.sale("NF-77|4.50||", [beer, "Cerveja|ICMS 7|-1|4.50||-4.50"])
-      + owner_cases.sale("NF-79|9.00||", [beer]).replace(`}]`, `,"ncm":"22030000"}]`)
+    sales = shorthand.sale("NF-77|4.50||", [beer, "Cerveja|ICMS 7|-1|4.50||-4.50"])
+      + shorthand.sale("NF-79|9.00||", [beer]).replace(`}]`, `,"ncm":"22030000"}]`)
       + "null\n"
-      + sale_json("A", "2", "1.5", "3")
+      + sale_a
     expect run_command("-p profile.json", input: sales) == CommandResult {
       exit_code: 1,
-      stdout: invoice_of_a,
+      stdout: invoice_a,
       stderr: """
         invoice-fit: input line 1: sale NF-77 is not valid: line 2: quantity must be 0 or more, with up to 18 digits before a point and 15 after it
         invoice-fit: input line 2: sale NF-79 is not valid: line 1: ncm isn't allowed here
@@ -149,7 +145,7 @@ test "a mistake outside the lines names none of them" {
 }
 
 test "a bad profile or a missing file stops the run" with scenarios {
-  with_tool(() => {
+  command.with_profile(example.profile(), () => {
     write_file("bad.json", samples.profile_json("gross = (1"))
     expect run_command("-p bad.json") == CommandResult {
       exit_code: 2,
@@ -162,12 +158,10 @@ test "a bad profile or a missing file stops the run" with scenarios {
   })
 }
 
-const example_profile: [u8] = embed "../examples/profile.json"
 const example_sales: [u8] = embed "../examples/sales.jsonl"
 
 test "the example shows each repair" with scenarios {
-  with_tool(() => {
-    write_file("profile.json", example_profile)
+  command.with_profile(example.profile(), () => {
     write_file("sales.jsonl", example_sales)
     result = run_command("--profile profile.json sales.jsonl")
     records =
@@ -206,9 +200,7 @@ test "a panic loses only its own sale, which is reported" with scenarios {
   // them.
   sim.allow_panics(1_000)
   scenarios.run(main_with_a_fault, autostart: false, () => {
-    sales = sale_json("A", "2", "1.5", "3")
-      + sale_json("C", "0", "1", "1")
-      + sale_json("D", "1", "1", "1")
+    sales = sale_a + sale_of_nothing + shorthand.sale("D|1||", ["Pão|T1|1|1||1"])
     result = run_command("", input: sales)
     expect result.exit_code == 1 and result.stdout == ""
 
@@ -225,7 +217,7 @@ test "after a panic in the merged sale, it's answered as it was supplied" with s
   sim.allow_panics(1_000)
   scenarios.run(merging_with_a_fault, autostart: false, () => {
     // Only the sum of these quantities fits its field, and so reaches the planted fault.
-    input = owner_cases.sale("A|2||", ["Pão|T1|1.00001|1||1", "Pão|T1|0.99999|1||1"])
+    input = shorthand.sale("A|2||", ["Pão|T1|1.00001|1||1", "Pão|T1|0.99999|1||1"])
     expect run_command("", input: input) == CommandResult {
       exit_code: 1,
       stderr: """
@@ -238,5 +230,7 @@ test "after a panic in the merged sale, it's answered as it was supplied" with s
 }
 
 test "the help shows --merge" with scenarios {
-  with_tool(() => { expect run_command("--help").stdout.contains("--merge") })
+  command.with_profile(example.profile(), () => {
+    expect run_command("--help").stdout.contains("--merge")
+  })
 }

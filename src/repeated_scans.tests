@@ -1,22 +1,11 @@
 // The owner's cases for --merge and a few more, run through the real main.
-import server/scenarios { run_command }
-import ./main
-import ./owner_cases { all_repairs, merged_invoice, sale }
-import ./samples
+import server/scenarios
+import ./command { expect_invoices }
+import ./example
+import ./shorthand { merged_invoice, sale }
 
-fn with_tool(max_records: Int, scene: fn()) {
-  profile = samples.profile_json(samples.rounded, all_repairs, [
-    "paid = sum(gross) - sum(discount) + sum(surcharge) + sum(freight)",
-    "sum(1) <= {max_records}",
-  ])
-  scenarios.run(main.main, autostart: false, files: [("profile.json", profile)], scene)
-}
-
-fn expect_fitted(option: Str, sales: [Text], invoices: [Text], max_records: Int = 990) {
-  with_tool(max_records, () => {
-    result = run_command("--profile profile.json {option}", input: sales.join(""))
-    expect (result.exit_code, result.stdout) == (0, invoices.join(""))
-  })
+fn expect_with_merge(sales: [Text], invoices: [Text]) {
+  expect_invoices(example.profile(), sales, invoices, "--merge")
 }
 
 test "repeated scans are merged, but only with the option" with scenarios {
@@ -29,14 +18,14 @@ test "repeated scans are merged, but only with the option" with scenarios {
       "Leite|ICMS 7|2|4.00||8.00",
     ]),
   ]
-  expect_fitted("--merge", sales, [
+  expect_with_merge(sales, [
     merged_invoice("1|48.90", [
       "1,3,4|Cerveja|ICMS 25|unchanged|4.0000|4.50|18.00|0.00|0.00|||18.00",
       "2|Arroz|ICMS 7|unchanged|1.0000|22.90|22.90|0.00|0.00|||22.90",
       "5|Leite|ICMS 7|unchanged|2.0000|4.00|8.00|0.00|0.00|||8.00",
     ]),
   ])
-  expect_fitted("", sales, [
+  expect_invoices(example.profile(), sales, [
     merged_invoice("1|48.90", [
       "1|Cerveja|ICMS 25|unchanged|1.0000|4.50|4.50|0.00|0.00|||4.50",
       "2|Arroz|ICMS 7|unchanged|1.0000|22.90|22.90|0.00|0.00|||22.90",
@@ -56,7 +45,7 @@ test "a sale without repeats is left alone" with scenarios {
     ]),
     sale("3|4.50||", ["Cerveja|ICMS 25|1|4.50||4.50"]),
   ]
-  expect_fitted("--merge", sales, [
+  expect_with_merge(sales, [
     merged_invoice("2|12.99", [
       "1|Cerveja|ICMS 25|unchanged|1.0000|4.50|4.50|0.00|0.00|||4.50",
       "2|Cerveja|ICMS 25|unchanged|1.0000|3.99|3.99|0.00|0.00|||3.99",
@@ -75,7 +64,7 @@ test "a merged line may need a repair" with scenarios {
       "Parafuso|ICMS 18|150|0.33||50.00",
     ]),
   ]
-  expect_fitted("--merge", sales, [
+  expect_with_merge(sales, [
     merged_invoice("4|4.66", ["1,2|Banana|ICMS 7|price|0.7900|5.90|4.66|0.00|0.00|||4.66"]),
     merged_invoice("5|122.90", [
       "1|Arroz|ICMS 7|unchanged|1.0000|22.90|22.90|0.00|0.00|||22.90",
@@ -98,7 +87,7 @@ test "discounts are added up, and the coupon and freight are shared after mergin
       "Café|ICMS 7|1|10.00||10.00",
     ]),
   ]
-  expect_fitted("--merge", sales, [
+  expect_with_merge(sales, [
     merged_invoice("7|12.00", [
       "1,2,3|Cerveja|ICMS 25|unchanged|3.0000|4.50|13.50|1.50|0.00|1.50|0.00|12.00",
     ]),
@@ -118,7 +107,7 @@ test "if the merged sale can't be fitted, none of its lines are merged" with sce
       "Camiseta|ICMS 18|1|19.99||19.90",
     ]),
   ]
-  expect_fitted("--merge", sales, [
+  expect_with_merge(sales, [
     merged_invoice("9|48.80", [
       "1|Cerveja|ICMS 25|unchanged|1.0000|4.50|4.50|0.00|0.00|||4.50",
       "2|Cerveja|ICMS 25|unchanged|1.0000|4.50|4.50|0.00|0.00|||4.50",
@@ -140,11 +129,11 @@ test "a report is about the lines as they were supplied" with scenarios {
   invoices = [
     merged_invoice("11|9.00", ["1,2|Cerveja|ICMS 25|unchanged|2.0000|4.50|9.00|0.00|0.00|||9.00"]),
   ]
-  with_tool(990, () => {
-    result = run_command("--profile profile.json --merge", input: sales.join(""))
+  command.with_profile(example.profile(), () => {
+    result = command.run(sales, "--merge")
     expect (result.exit_code, result.stdout) == (1, invoices.join(""))
     expect result.stderr.contains("line 3 (Arroz)")
-    expect result.stderr == run_command("--profile profile.json", input: sales.join("")).stderr
+    expect result.stderr == command.run(sales).stderr
   })
 }
 
@@ -157,23 +146,19 @@ test "merging fits a sale that had too many records" with scenarios {
       "Cerveja|ICMS 25|1|4.50||4.50",
     ]),
   ]
-  expect_fitted(
-    "--merge",
-    sales,
-    [
-      merged_invoice("12|36.40", [
-        "1,2,4|Cerveja|ICMS 25|unchanged|3.0000|4.50|13.50|0.00|0.00|||13.50",
-        "3|Arroz|ICMS 7|unchanged|1.0000|22.90|22.90|0.00|0.00|||22.90",
-      ]),
-    ],
-    max_records: 2,
-  )
+  profile = example.profile().with_extra_sale_equations(["sum(1) <= 2"])
+  invoices = [
+    merged_invoice("12|36.40", [
+      "1,2,4|Cerveja|ICMS 25|unchanged|3.0000|4.50|13.50|0.00|0.00|||13.50",
+      "3|Arroz|ICMS 7|unchanged|1.0000|22.90|22.90|0.00|0.00|||22.90",
+    ]),
+  ]
+  expect_invoices(profile, sales, invoices, "--merge")
 }
 
 test "an item that's sold in two tax categories is merged within each" with scenarios {
   (low, high) = ("Cerveja|ICMS 7|1|4.50||4.50", "Cerveja|ICMS 25|1|4.50||4.50")
-  expect_fitted(
-    "--merge",
+  expect_with_merge(
     [sale("13|13.50||", [high, low, high])],
     [
       merged_invoice("13|13.50", [
@@ -186,8 +171,7 @@ test "an item that's sold in two tax categories is merged within each" with scen
 
 test "scans whose sum is too long for its field stay apart" with scenarios {
   line = "Brinde|ICMS 7|6e10|0||0"
-  expect_fitted(
-    "--merge",
+  expect_with_merge(
     [sale("14|0||", [line, line])],
     [
       merged_invoice("14|0.00", [

@@ -1,4 +1,4 @@
-import ./owner_cases
+import ./example
 import ./repairs { Repairs }
 import ./samples {
   line_of, no_repairs, price_may_move, profile_of, rounded, truncated, within_a_cent,
@@ -6,7 +6,10 @@ import ./samples {
 
 // The gentlest plan for a line, as "repair: quantity x price = gross".
 fn fitted(written: Str, repairs: [Str], rule: Str = rounded) -> Text {
-  profile = profile_of(rule, repairs)
+  fitted_under(profile_of(rule, repairs), written)
+}
+
+fn fitted_under(profile: Profile, written: Str) -> Text {
   line = line_of(written)
   plan = gentlest_plan(profile, line) else return "unfixable"
   records = plan.records(line).map(each => {
@@ -173,7 +176,8 @@ test "an adjustment's percent limit is of the supplied total" {
 }
 
 test "a weighed line that no split can reach gets an adjustment" {
-  repairs = [owner_cases.all_repairs[0], ten_decimals, split, owner_cases.adjustments]
-  expect fitted("0.35 x 19.90 = 6.99", repairs) == "surcharge: 0.35 x 19.90 = 6.97"
-  expect fitted("0.35 x 19.90 = 6.94", repairs) == "discount: 0.35 x 19.90 = 6.97"
+  long_prices =
+    profile.read(example.profile().with_value("repairs.max_price_decimals", "10").text())
+  expect fitted_under(long_prices, "0.35 x 19.90 = 6.99") == "surcharge: 0.35 x 19.90 = 6.97"
+  expect fitted_under(long_prices, "0.35 x 19.90 = 6.94") == "discount: 0.35 x 19.90 = 6.97"
 }

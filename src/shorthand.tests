@@ -1,12 +1,4 @@
-// Short ways to write the owner's cases, as the JSON that the command reads and prints.
-
-pub const adjustments = `"max_discount": {"amount": "0.10"}, "max_surcharge": {"amount": "0.10"}`
-
-pub const all_repairs: [Str; 3] = [
-  `"max_price_change": {"amount": "0.01", "percent": "0.1"}`,
-  `"max_price_decimals": 3, "split": true`,
-  adjustments,
-]
+// Short ways to write sales and invoices, as the JSON that the command reads and prints.
 
 // Writes a row's cells, which have `|` between them, as JSON members. An empty one is left out.
 fn members(names: Str, row: Str) -> Text {
