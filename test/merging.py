@@ -1,14 +1,14 @@
 #!/usr/bin/env python3
 """Compares the built program's --merge with adding up the repeats by hand, on random sales."""
-import json
 import re
 import sys
-import time
 from collections import Counter
 from fractions import Fraction
 
 sys.dont_write_bytecode = True
-from audit import call, draw_profile, draw_sale, printed, rng, with_given_amounts
+from helpers.decimals import printed
+from helpers.draws import draw_profile, draw_sale, rng, with_given_amounts
+from helpers.program import call
 
 
 def with_repeats(sale, fields):
@@ -45,7 +45,7 @@ def compare_merging(profile, sales):
     """Works out what --merge has to print from two runs without it, and counts each kind of answer."""
 
     def invoices(done):
-        return {each["id"]: each for each in map(json.loads, done.stdout.splitlines())}
+        return {each["id"]: each for each in done.invoices()}
 
     def reports_in(done):
         # A build for tests also warns of slow tasks on standard error.
@@ -74,7 +74,7 @@ def compare_merging(profile, sales):
             expected_reports.append(reports[id])
 
     done = call(profile, sales, "--merge")
-    assert [json.loads(line) for line in done.stdout.splitlines()] == expected, profile
+    assert done.invoices() == expected, profile
     assert reports_in(done) == expected_reports, profile
     assert done.returncode == (1 if expected_reports else 0)
     return counts
@@ -104,13 +104,12 @@ def audit_long_merge():
     }
     scan = {"tax_category": "exempt", "quantity": 1, "unit_price": 1, "total": 1}
     lines = [{**scan, "item": f"item {at}" if at % 2 else "beer"} for at in range(200_000)]
-    started = time.monotonic()
     done = call(profile, [{"id": "0", "paid": len(lines), "lines": lines}], "--merge")
-    seconds = time.monotonic() - started
-    print(f"100,000 scans of one item among 100,000 others: {seconds:.1f} s")
-    beer, *others = json.loads(done.stdout)["records"]
+    print(f"100,000 scans of one item among 100,000 others: {done.seconds:.1f} s")
+    [invoice] = done.invoices()
+    beer, *others = invoice["records"]
     assert beer["merged_lines"] == list(range(1, 200_000, 2)) and len(others) == 100_000
-    assert seconds < 20
+    assert done.seconds < 20
 
 
 audit_merging()

@@ -1,35 +1,12 @@
 #!/usr/bin/env python3
 """Times the built program. Scripts run side by side, so this counts its own processor time."""
-import json
-import resource
 import sys
 from fractions import Fraction
 
 sys.dont_write_bytecode = True
-from audit import FUNCTIONS, call, printed, rng
-
-
-def example_profile(**repairs):
-    return {
-        "fields": {
-            "quantity": {"whole_digits": 11, "decimals": 4},
-            "unit_price": {"whole_digits": 11, "decimals": 2},
-            "amount": {"whole_digits": 13, "decimals": 2},
-        },
-        "record_equations": ["gross = round(quantity * unit_price, 2)"],
-        "sale_equations": [
-            "paid = sum(gross) - sum(discount) + sum(surcharge) + sum(freight)",
-            "sum(1) <= 990",
-        ],
-        "repairs": {
-            "max_price_change": {"amount": "0.01", "percent": "0.1"},
-            "max_price_decimals": 3,
-            "split": True,
-            "max_discount": {"amount": "0.10"},
-            "max_surcharge": {"amount": "0.10"},
-            **repairs,
-        },
-    }
+from helpers.decimals import ROUNDINGS, printed
+from helpers.draws import rng
+from helpers.program import call, example_profile, with_extra_sale_equations
 
 
 def sale_of(lines):
@@ -43,15 +20,9 @@ def sale_of(lines):
 
 
 def timed(name, limit, profile, sales):
-    def used():
-        usage = resource.getrusage(resource.RUSAGE_CHILDREN)
-        return usage.ru_utime + usage.ru_stime
-
-    before = used()
     done = call(profile, sales)
-    seconds = used() - before
-    print(f"{name}: {seconds:.2f} s")
-    assert seconds < limit, f"{name} took {seconds:.1f} s"
+    print(f"{name}: {done.cpu_seconds:.2f} s")
+    assert done.cpu_seconds < limit, f"{name} took {done.cpu_seconds:.1f} s"
     assert done.returncode in (0, 1) and "by a fault" not in done.stderr, done.stderr[-500:]
     return done
 
@@ -62,14 +33,14 @@ def time_one_weighed_line():
         name = f"{count} sales of 0.35 at 19.90, with {decimals} price decimals"
         done = timed(name, 1, example_profile(max_price_decimals=decimals), sales)
         assert done.stdout == call(example_profile(max_price_decimals=decimals, split=False), sales).stdout
-        surcharges = [json.loads(line)["records"][0]["surcharge"] for line in done.stdout.splitlines()]
+        surcharges = [invoice["records"][0]["surcharge"] for invoice in done.invoices()]
         assert surcharges == ["0.02"] * count
 
 
 def draw_weighed_line(rounding):
     """The total comes from the true weight, which is then rounded to two decimals."""
     weight, price = Fraction(rng.randint(100, 1_500), 1_000), Fraction(rng.randint(199, 3_999), 100)
-    quantity, total = FUNCTIONS["round"](weight, 2), FUNCTIONS[rounding](weight * price, 2)
+    quantity, total = ROUNDINGS["round"](weight, 2), ROUNDINGS[rounding](weight * price, 2)
     return printed(quantity, 2), printed(price, 2), printed(total, 2)
 
 
@@ -90,19 +61,18 @@ def time_any_weighed_lines():
             timed(f"2,000 weighed lines under {equations}, with {decimals} price decimals", limit, profile, sales)
 
 
-def with_sale_equation(equation, decimals):
-    profile = example_profile(max_price_decimals=decimals)
-    return {**profile, "sale_equations": profile["sale_equations"] + [equation]}
+def long_prices_under(equation):
+    return with_extra_sale_equations(example_profile(max_price_decimals=10), equation)
 
 
 def rounded_line(quantity, price):
-    return printed(quantity, 3), printed(price, 2), printed(FUNCTIONS["round"](quantity * price, 2), 2)
+    return printed(quantity, 3), printed(price, 2), printed(ROUNDINGS["round"](quantity * price, 2), 2)
 
 
 def time_one_long_sale():
     """The owner's limit is 5 s. Scripts get a build that isn't optimized, and takes over twice as long."""
     lines = [rounded_line(Fraction(100 + 3 * i, 1_000), Fraction(199 + 7 * i, 100)) for i in range(990)]
-    profile = with_sale_equation("sum(quantity) = sum(gross / unit_price)", 10)
+    profile = long_prices_under("sum(quantity) = sum(gross / unit_price)")
     done = timed("a sale of 990 lines that can't pass a sum of quotients", 10, profile, [sale_of(lines)])
     assert "sale 0 is unfixable: its records break `sum(quantity) = " in done.stderr
 
@@ -121,7 +91,7 @@ def time_any_long_sale():
             rounded_line(Fraction(rng.randint(100, 1_500), 1_000), Fraction(rng.randint(199, 3_999), 100))
             for _ in range(990)
         ]
-        timed(f"990 random lines under {equation}", 20, with_sale_equation(equation, 10), [sale_of(lines)])
+        timed(f"990 random lines under {equation}", 20, long_prices_under(equation), [sale_of(lines)])
 
 
 time_one_weighed_line()
