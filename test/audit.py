@@ -9,7 +9,8 @@ from fractions import Fraction
 sys.dont_write_bytecode = True
 from helpers.decimals import ROUNDINGS, cent_of, printed
 from helpers.draws import draw_profile, draw_sale, rng, with_given_amounts
-from helpers.program import call, example_profile
+from helpers.program import call
+from helpers.samples import example_profile
 
 AMOUNTS = ["gross", "discount", "surcharge", "total"]
 GIVEN = ["given_discount", "freight"]

@@ -9,6 +9,7 @@ sys.dont_write_bytecode = True
 from helpers.decimals import printed
 from helpers.draws import draw_profile, draw_sale, rng, with_given_amounts
 from helpers.program import call
+from helpers.samples import example_profile, sale_of, with_extra_sale_equations, with_repairs
 
 
 def with_repeats(sale, fields):
@@ -41,34 +42,54 @@ def merged_by_hand(sale):
     return {**sale, "lines": lines}, list(groups.values())
 
 
-def compare_merging(profile, sales):
-    """Works out what --merge has to print from two runs without it, and counts each kind of answer."""
+def invoices_by_id(done):
+    return {invoice["id"]: invoice for invoice in done.invoices()}
 
-    def invoices(done):
-        return {each["id"]: each for each in done.invoices()}
 
-    def reports_in(done):
-        # A build for tests also warns of slow tasks on standard error.
-        return re.findall(r"invoice-fit: input line .*", done.stderr)
+def reports_in(done):
+    # A build for tests also warns of slow tasks on standard error.
+    return re.findall(r"invoice-fit: input line .*", done.stderr)
 
-    by_hand = [merged_by_hand(sale) for sale in sales]
+
+def invoices_merged_by_hand(profile, sales):
+    """Their records name the supplied lines, as those of --merge do."""
+    by_hand = {sale["id"]: merged_by_hand(sale) for sale in sales}
+    invoices = invoices_by_id(call(profile, [merged for merged, _ in by_hand.values()]))
+    for id, invoice in invoices.items():
+        _, groups = by_hand[id]
+        for record in invoice["records"]:
+            numbers = groups[record["line"] - 1]
+            record["line"] = numbers[0]
+            if len(numbers) > 1:
+                record["merged_lines"] = numbers
+    return invoices
+
+
+def compare_merging(profile, sales, stuck=()):
+    """Works out what --merge has to print from runs without it, and counts each kind of answer.
+
+    A run that gets stuck with splits gives them up by itself, and its output doesn't show that it did.
+    So `stuck` names the attempts that are known to end that way for these sales."""
+    unsplit = with_repairs(profile, split=False)
     plain = call(profile, sales)
-    as_supplied, as_merged = invoices(plain), invoices(call(profile, [sale for sale, _ in by_hand]))
+    attempts = {  # in README.md's order
+        "merged": invoices_merged_by_hand(profile, sales),
+        "as supplied": invoices_by_id(plain),
+        "merged without splits": invoices_merged_by_hand(unsplit, sales),
+        "as supplied without splits": invoices_by_id(call(unsplit, sales)),
+    }
+    for name in stuck:
+        assert attempts[name] and attempts[name] == attempts[f"{name} without splits"]
+        attempts[name] = {}
+
     reports = {re.search(r"sale (\d+) is unfixable", line)[1]: line for line in reports_in(plain)}
     counts, expected, expected_reports = Counter(), [], []
-    for sale, groups in by_hand:
+    for sale in sales:
         id = sale["id"]
-        if id in as_merged:
-            counts["merged" if id in as_supplied else "only fitted by merging"] += 1
-            for record in as_merged[id]["records"]:
-                numbers = groups[record["line"] - 1]
-                record["line"] = numbers[0]
-                if len(numbers) > 1:
-                    record["merged_lines"] = numbers
-            expected.append(as_merged[id])
-        elif id in as_supplied:
-            counts["only fitted as supplied"] += 1
-            expected.append(as_supplied[id])
+        first = next((name for name, invoices in attempts.items() if id in invoices), None)
+        if first:
+            counts["only fitted by merging" if id in reports else first] += 1
+            expected.append(attempts[first][id])
         else:
             counts["unfixable"] += 1
             expected_reports.append(reports[id])
@@ -94,6 +115,33 @@ def audit_merging():
     assert len(counts) == 4 and min(counts.values()) > 20
 
 
+def audit_giving_up_splits():
+    """The random sales never get stuck with splits, so these were picked because they do."""
+    rounded_sum = "sum(gross) = round(sum(quantity * unit_price), 2)"
+    quotients = "abs(sum(quantity) - sum(gross / unit_price)) <= 0.00001"
+    profile = with_extra_sale_equations(example_profile(), quotients, rounded_sum)
+    sale = sale_of(
+        "A 6 13.35 80.11", "B 3 4.31 12.91", "C 0.802 4.93 3.95",
+        "D 0.965 4.93 4.75", "E 7 6.84 47.84", "A 24 13.35 320.44",
+    )
+    assert compare_merging(profile, [sale], stuck=["merged"]) == {"as supplied": 1}
+
+    profile = with_extra_sale_equations(example_profile(), rounded_sum, "sum(1) <= 6")
+    profile["record_equations"] = ["abs(gross - quantity * unit_price) <= 0.01"]
+    both = ["merged", "as supplied"]
+    sale = sale_of(
+        "A 7 5.59 39.10", "B 8 11.63 93.00", "C 150 7.50 1125.66",
+        "D 150 10.38 1556.76", "E 22 1.81 39.85", "E 150 1.81 271.06",
+    )
+    assert compare_merging(profile, [sale], stuck=both) == {"merged without splits": 1}
+
+    sale = sale_of(
+        "A 29 9.14 265.00", "B 300 16.53 4959.60", "C 300 13.99 4195.59",
+        "D 150 11.81 1771.96", "E 0.800 13.52 10.81", "A 150 9.14 1370.76",
+    )
+    assert compare_merging(profile, [sale], stuck=["as supplied"]) == {"as supplied without splits": 1}
+
+
 def audit_long_merge():
     """Merging mustn't take a pass over the lines for each item, or over an item's scans for each scan."""
     field = {"whole_digits": 11, "decimals": 2}
@@ -113,4 +161,5 @@ def audit_long_merge():
 
 
 audit_merging()
+audit_giving_up_splits()
 audit_long_merge()

@@ -6,17 +6,8 @@ from fractions import Fraction
 sys.dont_write_bytecode = True
 from helpers.decimals import ROUNDINGS, printed
 from helpers.draws import rng
-from helpers.program import call, example_profile, with_extra_sale_equations
-
-
-def sale_of(lines):
-    """Each line is a quantity, a price and a total."""
-    keys = ["quantity", "unit_price", "total"]
-    return {
-        "id": "0",
-        "paid": printed(sum(Fraction(total) for _, _, total in lines), 2),
-        "lines": [{"item": "A", "tax_category": "T", **dict(zip(keys, line))} for line in lines],
-    }
+from helpers.program import call
+from helpers.samples import example_profile, sale_of, with_extra_sale_equations
 
 
 def timed(name, limit, profile, sales):
@@ -29,7 +20,7 @@ def timed(name, limit, profile, sales):
 
 def time_one_weighed_line():
     for decimals, count in [(3, 3_000), (10, 1_000)]:
-        sales = [sale_of([("0.35", "19.90", "6.99")])] * count
+        sales = [sale_of("A 0.35 19.90 6.99")] * count
         name = f"{count} sales of 0.35 at 19.90, with {decimals} price decimals"
         done = timed(name, 1, example_profile(max_price_decimals=decimals), sales)
         assert done.stdout == call(example_profile(max_price_decimals=decimals, split=False), sales).stdout
@@ -41,7 +32,7 @@ def draw_weighed_line(rounding):
     """The total comes from the true weight, which is then rounded to two decimals."""
     weight, price = Fraction(rng.randint(100, 1_500), 1_000), Fraction(rng.randint(199, 3_999), 100)
     quantity, total = ROUNDINGS["round"](weight, 2), ROUNDINGS[rounding](weight * price, 2)
-    return printed(quantity, 2), printed(price, 2), printed(total, 2)
+    return f"A {printed(quantity, 2)} {printed(price, 2)} {printed(total, 2)}"
 
 
 def time_any_weighed_lines():
@@ -57,7 +48,7 @@ def time_any_weighed_lines():
     ]:
         for decimals, limit in [(3, 2), (10, 6)]:
             profile = {**example_profile(max_price_decimals=decimals), "record_equations": equations}
-            sales = [sale_of([draw_weighed_line(rounding)]) for _ in range(2_000)]
+            sales = [sale_of(draw_weighed_line(rounding)) for _ in range(2_000)]
             timed(f"2,000 weighed lines under {equations}, with {decimals} price decimals", limit, profile, sales)
 
 
@@ -66,14 +57,15 @@ def long_prices_under(equation):
 
 
 def rounded_line(quantity, price):
-    return printed(quantity, 3), printed(price, 2), printed(ROUNDINGS["round"](quantity * price, 2), 2)
+    total = ROUNDINGS["round"](quantity * price, 2)
+    return f"A {printed(quantity, 3)} {printed(price, 2)} {printed(total, 2)}"
 
 
 def time_one_long_sale():
     """The owner's limit is 5 s. Scripts get a build that isn't optimized, and takes over twice as long."""
     lines = [rounded_line(Fraction(100 + 3 * i, 1_000), Fraction(199 + 7 * i, 100)) for i in range(990)]
     profile = long_prices_under("sum(quantity) = sum(gross / unit_price)")
-    done = timed("a sale of 990 lines that can't pass a sum of quotients", 10, profile, [sale_of(lines)])
+    done = timed("a sale of 990 lines that can't pass a sum of quotients", 10, profile, [sale_of(*lines)])
     assert "sale 0 is unfixable: its records break `sum(quantity) = " in done.stderr
 
 
@@ -91,7 +83,7 @@ def time_any_long_sale():
             rounded_line(Fraction(rng.randint(100, 1_500), 1_000), Fraction(rng.randint(199, 3_999), 100))
             for _ in range(990)
         ]
-        timed(f"990 random lines under {equation}", 20, long_prices_under(equation), [sale_of(lines)])
+        timed(f"990 random lines under {equation}", 20, long_prices_under(equation), [sale_of(*lines)])
 
 
 time_one_weighed_line()

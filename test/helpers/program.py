@@ -8,20 +8,6 @@ from dataclasses import dataclass
 from pathlib import Path
 
 
-def example_profile(**repairs):
-    """The profile in examples/, with these settings of its repairs changed."""
-    source = Path(__file__).parents[2] / "examples" / "profile.json"
-    return with_repairs(json.loads(source.read_text()), **repairs)
-
-
-def with_repairs(profile, **repairs):
-    return {**profile, "repairs": {**profile["repairs"], **repairs}}
-
-
-def with_extra_sale_equations(profile, *equations):
-    return {**profile, "sale_equations": [*profile["sale_equations"], *equations]}
-
-
 @dataclass
 class Run:
     returncode: int
