@@ -169,6 +169,13 @@ test "an item that's sold in two tax categories is merged within each" with scen
   )
 }
 
+test "merging hides scans whose errors cancel" with scenarios {
+  sales = [sale("6|10.00||", ["Arroz|ICMS 7|1|5.00||0.00", "Arroz|ICMS 7|1|5.00||10.00"])]
+  expect_with_merge(sales, [
+    merged_invoice("6|10.00", ["1,2|Arroz|ICMS 7|unchanged|2.0000|5.00|10.00|0.00|0.00|||10.00"]),
+  ])
+}
+
 test "scans whose sum is too long for its field stay apart" with scenarios {
   line = "Brinde|ICMS 7|6e10|0||0"
   expect_with_merge(

@@ -55,18 +55,27 @@ test "a merged sale gives up its splits, if it can't be fitted as it was supplie
 
 // Merged, this is only fitted without splits, and then with two adjustments.
 test "a sale gives up merging before it gives up splits" with scenarios {
-  input = sale("1|470.00||", [
-    "A|T|6|13.35||80.11",
-    "B|T|3|4.31||12.91",
-    "C|T|0.802|4.93||3.95",
-    "D|T|0.965|4.93||4.75",
-    "E|T|7|6.84||47.84",
-    "A|T|24|13.35||320.44",
+  input = sale("7|470.00||", [
+    "Cafe|ICMS 7|6|13.35||80.11",
+    "Leite|ICMS 7|3|4.31||12.91",
+    "Batata|ICMS 7|0.802|4.93||3.95",
+    "Cebola|ICMS 7|0.965|4.93||4.75",
+    "Arroz|ICMS 7|7|6.84||47.84",
+    "Cafe|ICMS 7|24|13.35||320.44",
+  ])
+  expected = invoice("7|470.00", [
+    (1, "Cafe|ICMS 7|price|6.0000|13.352|80.11|0.00|0.00|||80.11"),
+    (2, "Leite|ICMS 7|price|3.0000|4.304|12.91|0.00|0.00|||12.91"),
+    (3, "Batata|ICMS 7|price|0.8020|4.926|3.95|0.00|0.00|||3.95"),
+    (4, "Cebola|ICMS 7|price|0.9650|4.92|4.75|0.00|0.00|||4.75"),
+    (5, "Arroz|ICMS 7|price|7.0000|6.834|47.84|0.00|0.00|||47.84"),
+    (6, "Cafe|ICMS 7|split|20.0000|13.35|267.00|0.00|0.00|||267.00"),
+    (6, "Cafe|ICMS 7|split|4.0000|13.36|53.44|0.00|0.00|||53.44"),
   ])
   sale_rules = ["abs(sum(quantity) - sum(gross / unit_price)) <= 0.00001", rounded_sum]
   command.with_profile(example.profile().with_extra_sale_equations(sale_rules), () => {
     as_supplied = command.run([input])
-    expect as_supplied.stdout.contains(`"repair":"split"`)
+    expect (as_supplied.exit_code, as_supplied.stdout) == (0, expected)
     expect command.run([input], "--merge") == as_supplied
   })
 }
