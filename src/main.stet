@@ -135,16 +135,7 @@ fn invoice_json(profile: Profile, should_merge: Bool, line: [u8]) -> Text {
       and output.shows_line_numbers(printed, fitted.invoice, fitted.line_numbers)
   }
 
-  supplied = sale.read(line) catch e {
-    verdict = if sale.id_in(line) is some(id) {
-      "sale {id} is not valid"
-    } else {
-      "not a valid sale"
-    }
-
-    fail Refused { reason: "{verdict}: {describe(e)}" }
-  }
-
+  supplied = sale.read(line) catch invalid { fail Refused { reason: "{invalid}" } }
   fitted = fit.fit(profile, supplied, should_merge) catch e {
     fail Refused { reason: "sale {supplied.id} is unfixable: {e.reason}" }
   }

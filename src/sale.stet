@@ -68,82 +68,141 @@ pub fn Sale.adds_up(self) -> Bool {
   @lines_total() == some(@paid + (@coupon else 0) - (@freight else 0))
 }
 
-// Repeated keys are refused later, where it's known which sale and line they're in.
-fn parse(source: [u8]) -> json.Doc {
-  json.parse_with(source, json.Options { allow_duplicates: true, keep_deeper_raw: true })
+// Why some text isn't a sale. It has the sale's id, if that much can be read.
+pub data Invalid { id: Text?, mistake: Mistake }
+
+pub Invalid is Shown {
+  fn text(self) -> Text {
+    id = @id else return "not a valid sale: {@mistake}"
+    "sale {id} is not valid: {@mistake}"
+  }
 }
 
-// An error's path is as staff would say it, such as "paid" or "line 2: quantity".
-pub fn read(source: [u8]) -> Sale fails json.Error {
-  document = parse(source)
-  check_keys(document.root(), ["id", "paid", "lines", "coupon", "freight"])
-  lines = document.at("lines")
-  id = read_id(document.root()) catch e {
-    // The report will show that there's no id, so it names a bad line instead, if there is one.
-    if lines.as_list() is not none { _ = read_lines(lines, min_lines: 0) }
-    fail e
+pub data Mistake {
+  line_number: Int? = none,  // counting from 1, or none outside the sale's lines
+  key: Text = "",            // empty if the whole sale or line is wrong
+  reason: Text,
+}
+
+pub Mistake is Shown {
+  fn text(self) -> Text {
+    var place = ""
+    if @line_number is some(line_number) { place.add("line {line_number}: ") }
+    if not @key.is_empty() { place.add("{printable(@key)} ") }
+    place + @reason
+  }
+}
+
+// An unknown key can be any text, so this cuts it short and replaces its control characters.
+fn printable(key: Str) -> Text {
+  var shown = ""
+  json.add_path_step(edit shown, key)
+  shown
+}
+
+pub fn read(source: [u8]) -> Sale fails Invalid {
+  // Repeated keys are refused later, where it's known which sale and line they're in.
+  options = json.Options { allow_duplicates: true, keep_deeper_raw: true }
+  document = json.parse_with(source, options) catch e {
+    fail Invalid { id: none, mistake: Mistake { reason: "{e.reason}" } }
   }
 
+  read_sale(document.root()) catch mistake {
+    fail Invalid { id: read_id(document.root()) catch _ { none }, mistake }
+  }
+}
+
+fn read_sale(node: json.Node) -> Sale fails Mistake {
+  check_keys(node, ["id", "paid", "lines", "coupon", "freight"])
   Sale {
-    id,
-    paid: number.from_json(document.at("paid")),
-    lines: read_lines(lines, min_lines: 1),
-    coupon: read_optional(document.root(), "coupon"),
-    freight: read_optional(document.root(), "freight"),
+    // A report already shows that there's no id, so it names a bad line instead, if there is one.
+    id: read_id(node) catch bad_id { fail (first_bad_line(node) else bad_id) },
+    paid: read_key(node, "paid", number.from_json),
+    lines: read_lines(node),
+    coupon: read_optional(node, "coupon"),
+    freight: read_optional(node, "freight"),
   }
 }
 
-// The id of a sale that may not be valid, if that much can be read.
-pub fn id_in(source: [u8]) -> Text? {
-  read_id(parse(source).root()) catch _ { none }
+fn read_id(sale: json.Node) -> Text fails Mistake {
+  check_not_repeated(sale, "id")
+  read_key(sale, "id", read_text)
 }
 
-fn read_id(node: json.Node) -> Text {
-  check_not_repeated(node, "id")
-  read_text(node.at("id"))
+fn read_lines(sale: json.Node) -> List<Line> fails Mistake {
+  nodes = sale.at("lines").items() catch e { fail mistake_in("lines", e) }
+  var lines = List<Line>()
+  for node in nodes {
+    line = read_line(node) catch mistake { fail Mistake { ..mistake, line_number: lines.size + 1 } }
+    lines.push(line)
+  }
+
+  if lines.is_empty() {
+    fail Mistake { key: "lines", reason: "must have 1 or more items" }
+  }
+
+  lines
 }
 
-fn read_lines(list: json.Node, min_lines: Int) -> List<Line> {
-  var at = -1
-  list.list(min_items: min_lines, node => {
-    at += 1
-    read_line(node) catch e {
-      key = e.path.trim_prefix("lines[{at}]").trim_prefix(".")
-      fail json.Error {
-        ..e,
-        path: if key.is_empty() { "line {at + 1}:" } else { "line {at + 1}: {key}" },
-      }
-    }
-  })
+fn first_bad_line(sale: json.Node) -> Mistake? {
+  for at, node in (try sale.at("lines").as_list()).list() {
+    _ = read_line(node) catch mistake { return Mistake { ..mistake, line_number: at + 1 } }
+  }
+
+  none
 }
 
-fn read_line(node: json.Node) -> Line {
+fn read_line(node: json.Node) -> Line fails Mistake {
   check_keys(node, ["item", "tax_category", "quantity", "unit_price", "total", "discount"])
-  quantity = node.at("quantity")
   Line {
-    item: read_text(node.at("item")),
-    tax_category: read_text(node.at("tax_category")),
-    quantity: Quantity.of(number.from_json(quantity))
-      else fail quantity.error("must be more than 0"),
-    unit_price: number.from_json(node.at("unit_price")),
-    total: number.from_json(node.at("total")),
+    item: read_key(node, "item", read_text),
+    tax_category: read_key(node, "tax_category", read_text),
+    quantity: read_key(node, "quantity", read_quantity),
+    unit_price: read_key(node, "unit_price", number.from_json),
+    total: read_key(node, "total", number.from_json),
     discount: read_optional(node, "discount"),
   }
 }
 
 // An unknown or repeated key is an error, since it might be an amount that the invoice would then
 // leave out.
-fn check_keys(node: json.Node, names: [Str]) {
-  if node.as_object() is none { fail node.error("must be an object") }
-  node.deny_unknown_names(names)
+fn check_keys(node: json.Node, keys: [Str]) fails Mistake {
+  members = node.as_object() else fail Mistake { reason: "must be an object" }
+
+  // The library's reason may suggest the key that was meant.
+  node.deny_unknown_names(keys) catch e {
+    unknown =
+      members.first_where(member => not keys.has(member.name)) else panic("a key was refused")
+    fail mistake_in(unknown.name, e)
+  }
+
   if not node.has_duplicate_names() { return }
-  for name in names { check_not_repeated(node, name) }
+  for key in keys { check_not_repeated(node, key) }
 }
 
-fn check_not_repeated(node: json.Node, name: Str) {
+fn check_not_repeated(node: json.Node, key: Str) fails Mistake {
+  members = node.as_object() else return
   var count = 0
-  for member in node.entries() { count += Int(member.name == name) }
-  if count > 1 { fail node.at(name).error("is a duplicate key") }
+  for member in members { count += Int(member.name == key) }
+  if count > 1 { fail Mistake { key, reason: "is a duplicate key" } }
+}
+
+fn read_key<T: Owned>(
+  node: json.Node,
+  key: Str,
+  read_value: fn(json.Node) -> T fails json.Error,
+) -> T fails Mistake {
+  read_value(node.at(key)) catch e { fail mistake_in(key, e) }
+}
+
+fn read_optional(node: json.Node, key: Str) -> Number? fails Mistake {
+  number.from_json(try node.get(key)) catch e { fail mistake_in(key, e) }
+}
+
+fn mistake_in(key: Str, error: json.Error) -> Mistake { Mistake { key, reason: "{error.reason}" } }
+
+fn read_quantity(node: json.Node) -> Quantity {
+  Quantity.of(number.from_json(node)) else fail node.error("must be more than 0")
 }
 
 // Half a pair is read as U+FFFD, which would change an id or merge two tax categories.
@@ -155,5 +214,3 @@ fn read_text(node: json.Node) -> Text {
 
   text
 }
-
-fn read_optional(node: json.Node, name: Str) -> Number? { number.from_json(try node.get(name)) }
