@@ -1,6 +1,9 @@
 // Looks for ways to write one line. Equations can say anything, so the search only proposes plans
 // in which gross is near quantity times price, and keeps those that the profile accepts.
+part search/split, search/split_limits, search/split_shortcuts
+
 import ./apportion
+import ./equation { Tolerance }
 import ./fraction { Fraction }
 import ./grid { Grid }
 import ./number { Decimals, Number }
@@ -126,135 +129,6 @@ fn Search.price_near(self, wanted: Fraction, decimals: Decimals) -> Plan? {
   gross: Number = @line.gross()
   price = try prices.nearest_accepted(wanted, @exact_price(), each => @accepts(:whole(each, gross)))
   :whole(price, gross)
-}
-
-fn Search.split(self, decimals: Decimals) -> Plan? {
-  claim if result is some(plan) { plan.works(@profile, @line) }
-
-  prices = try @prices(decimals)
-  if @split_within(prices) is some(plan) { return plan }
-
-  // The lower price may have been 0, which an equation may refuse.
-  if prices.first > 0 { return none }
-  @split_within(try Grid.within(Field { ..@profile.unit_price, decimals }, 1, prices.last))
-}
-
-// Tries whole units first, and then ever finer parts of the quantity.
-fn Search.split_within(self, prices: Grid) -> Plan? {
-  claim if result is some(plan) { plan.works(@profile, @line) }
-
-  if prices.first == prices.last { return none }
-  amounts =
-    @profile.gross_fields().filter(amount => @is_in_reach(prices.first, prices.last, amount))
-
-  finest = if number.is_whole(@line.quantity) { 0 } else { @profile.quantity.decimals }
-  for decimals in 0..=finest {
-    parts =
-      Grid.within(Field { ..@profile.quantity, decimals }, 1, @line.quantity - 1) else continue
-    for amount in amounts {
-      for target in @split_targets(prices, amount) {
-        if @split_for(target, prices, parts, amount) is some(plan) { return plan }
-      }
-    }
-  }
-
-  none
-}
-
-// Whether these prices can come near enough to the gross, if each of two parts gains or loses a
-// cent, or as much of one as the equations allow.
-fn Search.is_in_reach(self, lowest: Number, highest: Number, amount: Field) -> Bool {
-  gross = Fraction.of(@line.gross())
-  cent = number.step(amount.decimals)
-  loss = Fraction.of(2 * min(@profile.tolerance?.below else cent, cent))
-  gain = Fraction.of(2 * min(@profile.tolerance?.above else cent, cent))
-  @price_for(gross.plus(loss)).compare(Fraction.of(lowest)) >= 0
-    and @price_for(gross.minus(gain)).compare(Fraction.of(highest)) <= 0
-}
-
-// The amounts that a split's exact products might add up to. Each part is rounded by itself, so the
-// gross may only be reached from a little to one side: two truncated parts lose up to two cents.
-fn Search.split_targets(self, prices: Grid, amount: Field) -> List<Fraction> {
-  gross = Fraction.of(@line.gross())
-  cent = number.step(amount.decimals)
-  var targets: List<Fraction> = [gross]
-  for offset in [Fraction.of(cent / 2), Fraction.of(cent), Fraction.of(2 * cent)] {
-    targets.push(gross.plus(offset))
-    targets.push(gross.minus(offset))
-  }
-
-  // All those beyond one end of the prices lead to the same splits, so only the first is kept.
-  for (end, side) in [(@product(prices.first), -1), (@product(prices.last), 1)] {
-    first = targets.find_where(target => target.compare(end) == side) else continue
-    targets = targets[..=first] + targets[first + 1..].filter(target => target.compare(end) != side)
-  }
-
-  targets
-}
-
-// How many quantities to try on each side of the exact one. At the edge of the permitted prices,
-// only a few splits round the right way, and a line can have billions, so this trades misses for
-// time.
-const split_reach = 30
-
-// Tries the splits whose exact products add up to about `target`.
-fn Search.split_for(self, target: Fraction, prices: Grid, parts: Grid, amount: Field) -> Plan? {
-  claim if result is some(plan) { plan.works(@profile, @line) }
-
-  step = prices.step()
-  low_price: Number = min(prices.snap(@price_for(target), :floor), prices.last - step)
-  if not @is_in_reach(low_price, low_price + step, amount) { return none }
-
-  shortfall = target.minus(@product(low_price))
-  exact_part = shortfall.divided_by(Fraction.of(step)) else panic("a step is never 0")
-  grosses = try Grid.within(amount, 0, @line.gross())
-
-  for high_quantity in parts.around(exact_part, split_reach) {
-    if @is_hopeless(low_price, low_price + step, high_quantity, amount) { continue }
-
-    product = Fraction.of(high_quantity).times(Fraction.of(low_price + step))
-    for high_gross in grosses.around(product, 1) {
-      high = @high_part(high_gross)
-      plan = Plan.split(Split { low_price, decimals: prices.decimals, high_quantity, high })
-      if @accepts(plan) { return plan }
-    }
-  }
-
-  none
-}
-
-// Whether the gross can't be shared between the two parts with each in the equations' tolerance.
-// Most splits are like that, and this is much quicker than evaluating the equations.
-fn Search.is_hopeless(
-  self,
-  low_price: Number,
-  high_price: Number,
-  high_quantity: Number,
-  amount: Field,
-) -> Bool {
-  (low_least, low_most) = @gross_range(@line.quantity - high_quantity, low_price) else return false
-  (least, most) = @gross_range(high_quantity, high_price) else return false
-  gross = @line.gross()
-  Grid.within(amount, max(least, gross - low_most), min(most, gross - low_least)) is none
-}
-
-// The least and the most that a record's gross can be, if that's known.
-fn Search.gross_range(self, quantity: Number, price: Number) -> (i128, i128)? {
-  tolerance = try @profile.tolerance
-  product = try Number.of(try quantity.mul_div(price, number.one, :floor))
-  (product - tolerance.below, product + tolerance.above)
-}
-
-// The second part of a split, with its share of the line's given amounts.
-fn Search.high_part(self, gross: Number) -> Target {
-  whole = @line.target()
-  weights: [apportion.Weight; 2] = [whole.gross - gross, gross]
-  decimals = @profile.amount.decimals
-  Target {
-    gross,
-    given_discount: apportion.by_weight(whole.given_discount, weights, decimals)[1],
-    freight: apportion.by_weight(whole.freight, weights, decimals)[1],
-  }
 }
 
 // The grosses that need no more than a permitted discount or surcharge.

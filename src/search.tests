@@ -1,8 +1,10 @@
+import random
 import ./example
 import ./repairs { Repairs }
 import ./samples {
   line_of, no_repairs, price_may_move, profile_of, rounded, truncated, within_a_cent,
 }
+import ./search_model
 
 // The gentlest plan for a line, as "repair: quantity x price = gross".
 fn fitted(written: Str, repairs: [Str], rule: Str = rounded) -> Text {
@@ -180,4 +182,29 @@ test "a weighed line that no split can reach gets an adjustment" {
     profile.read(example.profile().with_value("repairs.max_price_decimals", "10").text())
   expect fitted_under(long_prices, "0.35 x 19.90 = 6.99") == "surcharge: 0.35 x 19.90 = 6.97"
   expect fitted_under(long_prices, "0.35 x 19.90 = 6.94") == "discount: 0.35 x 19.90 = 6.97"
+}
+
+// search_model.tests covers the shortcuts that rely on the equations' tolerance.
+test "the fields and targets that are skipped lead to no other split" {
+  var rng = random.new(1), splits = 0
+  for _ in 0..2_000 {
+    case = search_model.Case { ..search_model.draw(edit rng), may_split: true }
+    (drawn, line) = (case.profile(), case.line())
+    search = Search { profile: drawn, line }
+    prices = search.prices(2) else continue
+    parts = Grid.within(drawn.quantity, 1, line.quantity - 1) else continue
+    if prices.first == prices.last { continue }
+
+    targets = search.split_targets(drawn.amount)
+    found = targets.filter_map(target => search.split_for(target, prices, parts, drawn.amount))
+    kept = search.reachable_fields([drawn.amount], prices).flat_map(amount => {
+      search.distinct_targets(targets, prices)
+        .filter_map(target => search.split_for(target, prices, parts, amount))
+    })
+
+    expect kept.first() == found.first() and found.all(plan => kept.has(plan))
+    if not found.is_empty() { splits += 1 }
+  }
+
+  expect splits > 200
 }
