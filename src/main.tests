@@ -182,6 +182,19 @@ test "the example shows each repair" with scenarios {
   })
 }
 
+const example_scans: [u8] = embed "../examples/repeated_scans.jsonl"
+
+test "the example for --merge has scans to merge" with scenarios {
+  command.with_profile(example.profile(), () => {
+    result = run_command("--profile profile.json --merge", input: example_scans)
+    expect result.exit_code == 0
+    expect result.stdout == shorthand.merged_invoice("2001|40.90", [
+      "1,3,4|Cerveja|ICMS 25|unchanged|4.0000|4.50|18.00|0.00|0.00|||18.00",
+      "2|Arroz|ICMS 7|unchanged|1.0000|22.90|22.90|0.00|0.00|||22.90",
+    ])
+  })
+}
+
 // No profile that's read can panic, so this one's equation asks for a value that records don't
 // have.
 fn faulty_profile() -> Profile {
