@@ -80,14 +80,21 @@ pub proof fn merging_gives_no_new_answer(profile: Profile, supplied: Sale) {
 }
 
 // Permitting splits never costs a sale its invoice.
-pub proof fn splits_lose_no_invoice(forbidding: Profile, permitting: Profile, sale: Sale) {
+pub proof fn splits_lose_no_invoice(
+  forbidding: Profile,
+  permitting: Profile,
+  sale: Sale,
+  should_merge: Bool,
+) {
   require not forbidding.repairs.split
   require identical(permitting, Profile {
     ..forbidding,
     repairs: Repairs { ..forbidding.repairs, split: true },
   })
 
-  claim if fit(forbidding, sale) returns _ { not (fit(permitting, sale) fails _) }
+  claim if fit(forbidding, sale, should_merge) returns _ {
+    not (fit(permitting, sale, should_merge) fails _)
+  }
 }
 
 // Fits just this sale under just this profile, with nothing to fall back on.
