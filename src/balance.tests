@@ -62,6 +62,13 @@ test "a price is ranked by its change, whichever attempt found it" {
   ]) == "price 4.534"
 }
 
+test "a listed price's own digits don't make one line's repair rank behind another's" {
+  gross = samples.number_of(each("5.90", "5.91"))
+  lines = sale_of(["1 x 5.90 = 5.90", "1 x 5.899 = 5.90"]).lines
+  ranks = lines.map(line => Plan.whole(line.unit_price, gross).intrusion(profile_of(), line))
+  expect ranks[0] == ranks[1]
+}
+
 test "two lines get gentler repairs together, where neither could alone" {
   repairs = [`"max_price_change": {"amount": 0.018}`, `"max_price_decimals": 3`, split]
   rule = "sum(gross) = round(sum(quantity * unit_price), 2)"
